@@ -1,0 +1,48 @@
+// Accepting an invitation, logging in and out, and changing a password. Nobody joins uninvited.
+import json { Json }
+import server/account { Password }
+import server/http { Anyone, NoLimit, Request, Response, SignedIn }
+import server/members
+import server/password_reset
+import server/verbs { Verbs }
+import ./state { database }
+
+pub fn add_routes(edit router: http.Router<Text>) {
+  router.write("POST /logout", log_out)
+
+  // These hash a password, so they get a longer time limit. The library limits guesses itself.
+  router.with(members.slow, group => {
+    group.write("POST /join", join)
+    group.write("POST /login", log_in)
+    group.write("PUT /password", change_password)
+  })
+}
+
+data Joining is Json { invitation: Text, password: Password }
+
+fn join(_: Anyone<NoLimit>, request: Request, joining: Joining) -> Response {
+  password_reset.finish(request, joining.invitation, joining.password, database, (_, _) => {
+    http.empty(204)
+  })
+}
+
+fn log_in(_: Anyone<NoLimit>, request: Request) -> Response {
+  members.log_in_by_name(request, database)
+}
+
+fn log_out(caller: SignedIn<Text>, request: Request) -> Response {
+  members.log_out(request, caller, database)
+}
+
+data PasswordChange is Json { old_password: Password, new_password: Password }
+
+fn change_password(caller: SignedIn<Text>, request: Request, change: PasswordChange) -> Response {
+  members.new_password(
+    request,
+    caller,
+    change.old_password,
+    change.new_password,
+    database,
+    (_, member) => { member.to_response() },
+  )
+}

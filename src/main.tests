@@ -1,0 +1,65 @@
+// Scenes for accounts, and the searches that try every route.
+import server/access_test { Customer }
+import server/request_search
+import server/scenarios { anonymous, day, wait }
+import ./scenes { add_lab, coordinator_settings, join, log_in }
+
+with scenarios
+
+fn with_server(scene: fn()) { scenarios.run(main, settings: coordinator_settings, scene) }
+
+test "only the coordinator registers a laboratory, and a name is used once" {
+  with_server(() => {
+    coordinator = log_in("coordinator")
+    north = add_lab(coordinator, "north")
+    expect north.client.post("/labs", `{"name":"south"}`).status() == 403
+    expect anonymous().post("/labs", `{"name":"south"}`).status() == 401
+    expect coordinator.post("/labs", `{"name":"North"}`).status() == 409
+    expect coordinator.post("/labs", `{"name":"coordinator"}`).status() == 409
+    expect coordinator.post("/labs", `{"name":""}`).status() == 400
+  })
+}
+
+test "an invitation works once, and one that has expired can be replaced" {
+  with_server(() => {
+    coordinator = log_in("coordinator")
+    first = coordinator.post("/labs", `{"name":"North Seed Lab"}`)
+    wait(day * 8)
+    expect join(first.text_at("invitation"), "north password") == 403
+
+    second = coordinator.post("/labs", `{"name":"North Seed Lab"}`)
+    expect second.text_at("id") == first.text_at("id")
+    expect join(second.text_at("invitation"), "north password") == 204
+    expect join(second.text_at("invitation"), "another password") == 403
+  })
+}
+
+test "a laboratory can change its password" {
+  with_server(() => {
+    north = add_lab(log_in("coordinator"), "north").client
+    change = `{"old_password":"north password","new_password":"a better password"}`
+    expect north.put("/password", change).status() == 200
+    expect north.post("/logout", "").status() == 401
+    expect anonymous().post("/login", `{"name":"north","password":"north password"}`).status()
+      == 401
+    expect anonymous().post("/login", `{"name":"north","password":"a better password"}`).status()
+      == 200
+  })
+}
+
+// The two searches below find each route by themselves. To them, a laboratory is a customer.
+fn set_up_customer(name: Str) -> Customer {
+  coordinator = log_in("coordinator")
+  lab = add_lab(coordinator, name)
+  Customer { people: [lab.client], staff: [coordinator], staff_only: ["POST /labs"] }
+}
+
+test "each route keeps laboratories apart" {
+  set_time_limit(5m)
+  access_test.run(with_server, set_up_customer, [:shared_input("POST /join", "invitation")])
+}
+
+// This fails if a generated request breaks a rule in state.stet, panics or gets a 500.
+test "no sequence of requests breaks a rule" (seed: request_search.Seed) {
+  request_search.run(with_server, seed, set_up_customer)
+}

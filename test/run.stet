@@ -1,0 +1,45 @@
+// Runs the built server on real sockets and files.
+import exec
+import json { Json }
+import settings
+import web
+
+data Login is Json { name: Text, password: Text }
+data Session is Json { token: Text }
+data Registered is Json { id: Text, invitation: Text }
+
+// Starts the server, and waits until it says that it's ready.
+fn start() -> exec.Child {
+  program = settings.program("PROGRAM") else panic("PROGRAM isn't set")
+  options = exec.Start {
+    output: :pipe,
+    error: :inherit,
+    overrides: exec.any_environment(),
+    settings: [
+      exec.EnvVar { name: "COORDINATOR_NAME", value: "coordinator" },
+      exec.EnvVar { name: "COORDINATOR_PASSWORD", value: "coordinator password" },
+    ],
+  }
+
+  :started(server) = exec.start(program, options) else panic("the server didn't start")
+  if Exec.stream(server, :output)?.next() is none { panic("the server didn't start") }
+  server
+}
+
+fn main() {
+  url = settings.url("URL") else panic("URL isn't set")
+  var api = web.Client { site: web.site(url) }, server = start()
+  login = Login { name: "coordinator", password: "coordinator password" }
+  token = api.post_json<Session>("/login", json.encode(login)).token
+  api.auth = web.bearer_from_secret(copy token, url)
+  first = api.post_json<Registered>("/labs", `{"name":"north"}`)
+
+  // The laboratory is really on the disk.
+  _ = exec.stop(server, :kill, 0s)
+  server = start()
+  if api.post_json<Registered>("/labs", `{"name":"north"}`).id != first.id {
+    panic("the laboratory is lost")
+  }
+
+  if exec.stop(server, :term, 10s) is not :exited(0) { panic("the server didn't stop cleanly") }
+}
