@@ -1,0 +1,73 @@
+// The consensus on one lot, and how far a laboratory is from it. It's all worked out in whole
+// hundredths of a seed, so anyone can get the same scores from a round's published figures.
+import json { Json }
+import ./trays { max_seeds, Seeds }
+
+// With fewer reports than this, two wild ones could carry the median with them.
+pub const min_reports = 5
+
+pub type Figure = Decimal(2)
+
+type Hundredths = Int where 0 <= it <= 100 * max_seeds
+
+// Both are in normal seedlings per sample. `spread` estimates a standard deviation.
+pub data Consensus is Json { median: Figure, spread: Figure } where spread.units > 0
+
+// Takes each laboratory's count of normal seedlings. Returns none if there are too few.
+pub fn find(counts: [Seeds], sown: Seeds) -> Consensus? {
+  require sown > 0, every count in counts { count <= sown }
+  claim (result is none) == (counts.size < 5)
+
+  // At least half of the counts are on each side of the median, or on it.
+  claim if result is some(found) {
+    2 * counts.count(count => 100 * count <= found.median.units) >= counts.size
+      and 2 * counts.count(count => 100 * count >= found.median.units) >= counts.size
+  }
+
+  if counts.size < min_reports { return none }
+  values = counts.map(count => Hundredths(100 * count))
+  center = median(values)
+  deviation = median(values.map(value => Hundredths((value - center).abs())))
+
+  // The factor 1.4826 turns a median deviation into a standard one, for normally distributed data.
+  observed = deviation * 14_826 / 10_000
+  spread = max(observed, sampling_error(center, sown))
+  Consensus { median: Figure.units(center), spread: Figure.units(spread) }
+}
+
+// If most laboratories' counts are within some range, so is the consensus, whatever the rest
+// report.
+pub proof fn outliers_cannot_drag(counts: [Seeds], sown: Seeds, low: Seeds, high: Seeds) {
+  require sown > 0, every count in counts { count <= sown }
+  require 2 * counts.count(count => low <= count <= high) > counts.size
+  claim if find(counts, sown) is some(found) { 100 * low <= found.median.units <= 100 * high }
+}
+
+fn median(values: [Hundredths]) -> Hundredths {
+  require values.size > 0
+  claim 2 * values.count(value => value <= result) >= values.size
+  claim 2 * values.count(value => value >= result) >= values.size
+
+  sorted = values.sorted()
+  (sorted[(sorted.size - 1) / 2] + sorted[sorted.size / 2]) / 2
+}
+
+// The standard deviation that comes just from which seeds were in a portion. No spread is smaller,
+// so when the laboratories happen to agree closely, chance alone doesn't fail one of them.
+//
+// It's the binomial √(n·p·(1 − p)). Two seeds of each kind are added to estimate p, as Agresti and
+// Coull do, so that it isn't 0 for a lot in which every seed sprouts, or none does.
+fn sampling_error(center: Hundredths, sown: Seeds) -> Int {
+  normal = center + 200
+  others = 100 * sown - center + 200
+  (sown * normal * others / ((sown + 4) * (sown + 4))).isqrt()
+}
+
+// The z-score: how many spreads a count is above the median, rounded toward zero.
+pub fn Consensus.score(self, count: Seeds) -> Figure {
+  claim result.units.abs() * @spread.units <= 100 * (100 * count - @median.units).abs()
+  claim (result.units.abs() + 1) * @spread.units > 100 * (100 * count - @median.units).abs()
+  claim if 100 * count >= @median.units { result.units >= 0 } else { result.units <= 0 }
+
+  Figure.units(100 * (100 * count - @median.units) / @spread.units)
+}
