@@ -1,7 +1,10 @@
 // Who may see what. Routes look inside a laboratory's rows only through these functions.
+import error
 import server/http
 import server/private_rows { Private }
-import ./state { coordinator_role, Lab }
+import ./pair { Pair }
+import ./round { Lot, Round }
+import ./state { coordinator_role, Lab, State }
 
 // Who is asking: a coordinator, or else the laboratory that has this id.
 pub check Viewer { pub readonly id: Text, pub readonly is_coordinator: Bool }
@@ -20,3 +23,16 @@ fn Viewer.read<T: Copy>(self, stored: Private<T>) -> T? {
 }
 
 pub fn Viewer.read_lab(self, stored: Private<Lab>) -> Lab? { @read(stored) }
+
+// To a laboratory, a round that it isn't in doesn't exist.
+pub fn Viewer.round(self, state: State, id: Str) -> Round {
+  claim if succeeds { @is_coordinator or state.entries.has((id, @id)) }
+
+  if not @is_coordinator and not state.entries.has((id, @id)) { fail error.not_found() }
+  error.found(state.rounds.get(id))
+}
+
+// A laboratory tests blind, so it isn't told about the lots until closing.
+pub fn Viewer.read_lots(self, round: Round) -> Pair<Lot>? {
+  if @is_coordinator or round.is_closed() { round.lots } else { none }
+}

@@ -2,7 +2,7 @@
 import server/access_test { Customer }
 import server/request_search
 import server/scenarios { anonymous, day, wait }
-import ./scenes { add_lab, coordinator_settings, join, log_in }
+import ./scenes { add_lab, coordinator_settings, join, log_in, open_round, register }
 
 with scenarios
 
@@ -51,7 +51,15 @@ test "a laboratory can change its password" {
 fn set_up_customer(name: Str) -> Customer {
   coordinator = log_in("coordinator")
   lab = add_lab(coordinator, name)
-  Customer { people: [lab.client], staff: [coordinator], staff_only: ["POST /labs"] }
+  spare = log_in(name)
+  others = List.filled_by(4, at => register(coordinator, "other {name} {at}"))
+  _ = open_round(coordinator, name, [copy lab.id] + others)
+  Customer {
+    people: [lab.client],
+    staff: [coordinator],
+    staff_only: ["POST /labs", "POST /rounds"],
+    leavers: [(spare, spare.new_request("POST", "/logout", ""))],
+  }
 }
 
 test "each route keeps laboratories apart" {

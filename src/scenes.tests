@@ -1,7 +1,8 @@
 // The steps that the scenes share. A scene runs the real server on a simulated network, disk and
 // clock.
 import json
-import server/scenarios { TestClient, anonymous, as_user }
+import time
+import server/scenarios { TestClient, anonymous, as_user, day, Reply }
 
 pub const coordinator_settings: List<Text> = [
   "COORDINATOR_NAME=coordinator",
@@ -25,3 +26,33 @@ pub fn add_lab(coordinator: TestClient, name: Str) -> TestLab {
   expect join(registered.text_at("invitation"), "{name} password") == 204
   TestLab { id: registered.text_at("id"), client: log_in(name) }
 }
+
+// Returns the id of a new laboratory that hasn't accepted its invitation.
+pub fn register(coordinator: TestClient, name: Str) -> Text {
+  coordinator.post("/labs", json.object().put("name", name).finish()).text_at("id")
+}
+
+pub fn add_labs(coordinator: TestClient, count: Size) -> List<TestLab> {
+  List.filled_by(count, at => add_lab(coordinator, "lab{at}"))
+}
+
+pub fn ids(labs: [TestLab]) -> List<Text> { labs.map(lab => copy lab.id) }
+
+// A request for a round whose samples are one tray of 100 seeds, and that's due in two weeks.
+pub fn new_round(title: Str, labs: [Text]) -> Text {
+  json.object()
+    .put("title", title)
+    .put("due", time.format(Clock.now() + day * 14))
+    .object("sowing", json.object().put("trays", 1).put("seeds_per_tray", 100))
+    .object("lots", json.object().put("a", "{title} wheat").put("b", "{title} barley"))
+    .put("labs", labs)
+    .finish()
+}
+
+// Returns the round's path.
+pub fn open_round(coordinator: TestClient, title: Str, labs: [Text]) -> Text {
+  "/rounds/" + coordinator.post("/rounds", new_round(title, labs)).text_at("id")
+}
+
+// A refusal's status and code, as in "409 lot_used".
+pub fn refusal(reply: Reply) -> Text { "{reply.status()} {reply.text_at("error")}" }

@@ -1,16 +1,54 @@
 // The stored data, and the rules that every change to it has to follow.
+import unicode
 import server/private_rows { Private }
 import server/saved_state { Tx }
 import server/store
+import ./codes { Codes }
+import ./pair { Side }
+import ./round { Round }
 
 // A laboratory's account has role 0.
 pub const coordinator_role = 1
 
 pub data Lab { name: Text }
 
+// One laboratory's part in one round.
+pub data Entry { codes: Codes }
+
+pub data RoundIndexes { lot: store.Index<Text> }
+
+pub RoundIndexes is store.Indexes<Text, Round> {
+  fn add_keys(edit self, _id: Text, round: Round) {
+    @lot.add_unique(unicode.name_key(round.lots.a.name))
+    @lot.add_unique(unicode.name_key(round.lots.b.name))
+  }
+}
+
+pub data EntryIndexes { lab: store.Index<Text>, code: store.Index<Text> }
+
+pub EntryIndexes is store.Indexes<(Text, Text), Private<Entry>> {
+  fn add_keys(edit self, _key: (Text, Text), stored: Private<Entry>) {
+    @lab.add(stored.owner)
+
+    // Entries are never removed, so no code is issued twice, even in different rounds.
+    codes = stored.read_for_index(@code).codes
+    @code.add_unique(codes.lab)
+    @code.add_unique(codes.samples.a)
+    @code.add_unique(codes.samples.b)
+  }
+}
+
 // A laboratory's id is that of its account. Its rows are `Private`, with that id as their owner,
 // so a route can only look inside one through access.stet.
-pub type State { pub labs: store.Table<Text, Private<Lab>> = store.Table() }
+pub type State {
+  pub labs: store.Table<Text, Private<Lab>> = store.Table(),
+  pub rounds: store.Table<Text, Round, store.InMemory, RoundIndexes> = store.Table(),
+
+  // By round and laboratory.
+  pub entries: store.Table<(Text, Text), Private<Entry>, store.InMemory, EntryIndexes> =
+    store.Table(),
+}
+
 pub State is store.Tables
 
 pub const database = saved_state.Database<State>.new()
@@ -21,7 +59,7 @@ pub State is saved_state.Stored {
   // The routes refuse a bad request themselves. These are for the day that one has a bug.
   fn rules(before: State, after: State, edit tx: Tx) {
     // A new table won't compile until it's listed here.
-    State { labs } = after
+    State { labs, rounds, entries } = after
     is_coordinator = tx.role >= coordinator_role
 
     labs_are_registered = labs.all_changes(before.labs, (id, _, lab) => {
@@ -32,5 +70,25 @@ pub State is saved_state.Stored {
       "only a coordinator registers a laboratory, and none is removed",
       labs_are_registered,
     )
+
+    coordinator_runs_rounds = is_coordinator
+      or (rounds.all_changes(before.rounds, (_, _, _) => false)
+        and entries.all_changes(before.entries, (_, _, _) => false))
+    tx.guard_rule("only a coordinator changes a round or its entries", coordinator_runs_rounds)
+
+    terms_are_fixed = rounds.all_changes(before.rounds, (_, old_round, new_round) => {
+      was = old_round else return true
+      new_round is some(round) and round.due == was.due and round.sowing == was.sowing
+    })
+
+    tx.guard_rule("a round keeps its deadline and its sowing", terms_are_fixed)
+
+    codes_are_fixed = entries.all_changes(before.entries, ((_, lab), old_entry, new_entry) => {
+      reader = private_rows.read_as(lab)
+      entry = new_entry?.read(reader) else return false
+      old_entry is none or old_entry?.read(reader)?.codes == entry.codes
+    })
+
+    tx.guard_rule("an entry keeps its laboratory and its codes", codes_are_fixed)
   }
 }

@@ -1,5 +1,8 @@
 // These tests break each rule in `State.rules` on purpose. The routes never do, so nothing else
 // would notice if a rule were weakened or removed.
+import ./pair { Pair }
+import ./round { Lot }
+import ./trays { Sowing }
 
 // Returns whether the rules let `user_id` make this edit.
 fn is_allowed(before: State, user_id: Str, make_edit: fn(edit State)) -> Bool {
@@ -18,4 +21,57 @@ test "only a coordinator registers a laboratory, and none is removed" {
   expect is_allowed(before, "coordinator", state => state.add_lab("south"))
   expect not is_allowed(before, "north", state => state.add_lab("south"))
   expect not is_allowed(before, "coordinator", state => state.labs.remove("north"))
+}
+
+fn entry(lab: Str, code: Str) -> Private<Entry> {
+  Private(lab, Entry { codes: Codes { lab: code, samples: Pair { a: "{code}a", b: "{code}b" } } })
+}
+
+// Has one open round, "spring", that North is in.
+fn with_round() -> State {
+  var state = State {}
+  state.add_lab("north")
+  lots = Pair { a: Lot { name: "wheat" }, b: Lot { name: "barley" } }
+  sowing = Sowing { trays: 1, seeds_per_tray: 100 }
+  state.rounds.put("spring", Round { title: "Spring", due: Moment.epoch() + 1h, sowing, lots })
+  state.entries.put(("spring", "north"), entry("north", "R1"))
+  state
+}
+
+fn State.change_round(edit self, change: fn(edit Round)) { expect @rounds.update("spring", change) }
+
+test "only a coordinator changes a round or its entries" {
+  who = each("coordinator", "north")
+  expect is_allowed(with_round(), who, state => state.change_round(round => round.title = "Fall"))
+    == (who == "coordinator")
+  expect is_allowed(
+    with_round(),
+    who,
+    state => state.entries.put(("spring", "south"), entry("south", "R2")),
+  ) == (who == "coordinator")
+}
+
+fn coordinator_may(before: State, make_edit: fn(edit State)) -> Bool {
+  is_allowed(before, "coordinator", make_edit)
+}
+
+test "a round keeps its deadline and its sowing" {
+  expect not coordinator_may(with_round(), state => state.change_round(round => round.due += 1s))
+  expect not coordinator_may(
+    with_round(),
+    state => state.change_round(round => round.sowing.trays = 2),
+  )
+  expect not coordinator_may(with_round(), state => state.rounds.remove("spring"))
+}
+
+test "an entry keeps its laboratory and its codes" {
+  key = ("spring", "north")
+  expect not coordinator_may(with_round(), state => state.entries.put(key, entry("north", "R2")))
+  expect not coordinator_may(with_round(), state => state.entries.put(key, entry("south", "R1")))
+  expect not coordinator_may(with_round(), state => state.entries.remove(key))
+}
+
+test "no code is issued twice" {
+  expect with_round().entries.has_conflict(("autumn", "north"), entry("north", "R1"))
+  expect not with_round().entries.has_conflict(("autumn", "north"), entry("north", "R2"))
 }

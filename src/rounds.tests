@@ -1,0 +1,59 @@
+import server/scenarios
+import ./main
+import ./scenes { add_labs, coordinator_settings, ids, log_in, new_round, open_round, refusal }
+
+with scenarios
+
+fn with_server(scene: fn()) {
+  scenarios.run(main.main, settings: coordinator_settings, scene)
+}
+
+test "a laboratory sees only the rounds that it's in, and not their lots" {
+  with_server(() => {
+    coordinator = log_in("coordinator")
+    labs = add_labs(coordinator, 6)
+    spring = open_round(coordinator, "Spring", ids(labs))
+    autumn = open_round(coordinator, "Autumn", ids(labs[..5]))
+    expect coordinator.get(spring).text_at("lots.b.name") == "Spring barley"
+
+    seen = labs[5].client.get(spring)
+    expect seen.text_at("title") == "Spring" and not seen.contains("barley")
+    expect labs[5].client.get(autumn).status() == 404
+    expect labs[5].client.get("/rounds").int_at("items.size") == 1
+
+    client = if each(true, false) { coordinator } else { labs[0].client }
+    page = client.get("/rounds?limit=1")
+    expect page.text_at("items.0.title") == "Autumn"
+    expect client.get("/rounds?from={page.text_at("next")}").text_at("items.0.title") == "Spring"
+  })
+}
+
+test "a round needs five different, registered laboratories and a deadline to come" {
+  with_server(() => {
+    coordinator = log_in("coordinator")
+    labs = ids(add_labs(coordinator, 5))
+    for fifth in [labs[..0], labs[..1], ["nobody"]] {
+      expect refusal(coordinator.post("/rounds", new_round("Spring", labs[..4] + fifth)))
+        == "400 bad_labs"
+    }
+
+    request = new_round("Spring", labs)
+    expect refusal(coordinator.post("/rounds", request.replace("2027-", "2026-")))
+      == "400 bad_deadline"
+    expect coordinator.post("/rounds", request.replace(`"trays":1`, `"trays":0`)).status() == 400
+    expect coordinator.post("/rounds", request.replace("Spring wheat", " ")).status() == 400
+    expect coordinator.get("/rounds").int_at("items.size") == 0
+  })
+}
+
+test "a lot is issued only once, however its name is typed" {
+  with_server(() => {
+    coordinator = log_in("coordinator")
+    labs = ids(add_labs(coordinator, 5))
+    _ = open_round(coordinator, "Spring", labs)
+    for used in ["SPRING Wheat ", "autumn wheat"] {
+      request = new_round("Autumn", labs).replace("Autumn barley", used)
+      expect refusal(coordinator.post("/rounds", request)) == "409 lot_used"
+    }
+  })
+}
