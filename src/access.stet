@@ -2,9 +2,10 @@
 import error
 import server/http
 import server/private_rows { Private }
-import ./pair { Pair }
+import server/saved_state { Tx }
+import ./pair { Pair, Side }
 import ./round { Lot, Round }
-import ./state { coordinator_role, Lab, State }
+import ./state { coordinator_role, Entry, Lab, Report, report_key, State }
 
 // Who is asking: a coordinator, or else the laboratory that has this id.
 pub check Viewer { pub readonly id: Text, pub readonly is_coordinator: Bool }
@@ -15,7 +16,14 @@ pub fn viewer_for(caller: http.SignedIn<Text>) -> Viewer {
   Viewer { id: caller.id, is_coordinator: caller.role >= coordinator_role }
 }
 
-// A laboratory's rows are open to itself and to the coordinator.
+// Who a change is for. Use this inside one, so that a proof of the rules knows it too.
+pub fn writer_for(tx: Tx) -> Viewer {
+  claim result.id == tx.user_id and result.is_coordinator == (tx.role >= coordinator_role)
+
+  Viewer { id: tx.user_id, is_coordinator: tx.role >= coordinator_role }
+}
+
+// Apart from its reports, a laboratory's rows are open to itself and to the coordinator.
 fn Viewer.read<T: Copy>(self, stored: Private<T>) -> T? {
   claim (result is not none) == (@is_coordinator or @id == stored.owner)
 
@@ -35,4 +43,20 @@ pub fn Viewer.round(self, state: State, id: Str) -> Round {
 // A laboratory tests blind, so it isn't told about the lots until closing.
 pub fn Viewer.read_lots(self, round: Round) -> Pair<Lot>? {
   if @is_coordinator or round.is_closed() { round.lots } else { none }
+}
+
+// A coordinator has no entry of their own, so they get 404 too.
+pub fn Viewer.own_entry(self, state: State, round_id: Str) -> Entry {
+  stored = error.found(state.entries.get((round_id, @id)))
+  error.found(@read(stored))
+}
+
+// While its round is open, this is the only way to a report, and it's no use to a coordinator.
+pub fn Viewer.own_report(self, state: State, round_id: Str, side: Side) -> Report? {
+  claim if result is not none {
+    state.reports.get(report_key(round_id, @id, side))?.owner == @id
+  }
+
+  stored = try state.reports.get(report_key(round_id, @id, side))
+  stored.read(private_rows.read_as(@id))
 }

@@ -14,15 +14,21 @@ import ./access
 import ./accounts
 import ./labs
 import ./rounds
+import ./samples
 import ./state { coordinator_role, database }
 
 // These are the only ways to look inside a laboratory's rows.
-claim never uses private_rows.read_as except [access.Viewer.read, state.State.rules]
+claim never uses private_rows.read_as except [
+  access.Viewer.read,
+  access.Viewer.own_report,
+  state.State.rules,
+]
 
 fn add_routes(edit router: http.Router<Text>) {
   accounts.add_routes(edit router)
   labs.add_routes(edit router)
   rounds.add_routes(edit router)
+  samples.add_routes(edit router)
   router.health("/healthz", () => true)
 }
 

@@ -2,7 +2,9 @@
 import server/access_test { Customer }
 import server/request_search
 import server/scenarios { anonymous, day, wait }
-import ./scenes { add_lab, coordinator_settings, join, log_in, open_round, register }
+import ./scenes {
+  add_lab, coordinator_settings, join, log_in, open_round, register, report, sample_codes,
+}
 
 with scenarios
 
@@ -53,7 +55,8 @@ fn set_up_customer(name: Str) -> Customer {
   lab = add_lab(coordinator, name)
   spare = log_in(name)
   others = List.filled_by(4, at => register(coordinator, "other {name} {at}"))
-  _ = open_round(coordinator, name, [copy lab.id] + others)
+  round = open_round(coordinator, name, [copy lab.id] + others)
+  expect report(lab.client, round, sample_codes(lab.client, round)[0], 90).status() == 200
   Customer {
     people: [lab.client],
     staff: [coordinator],

@@ -1,5 +1,6 @@
 // A round: two lots, which every laboratory in it sows in the same way and reports on by a
 // deadline.
+import error
 import json { Json }
 import unicode
 import ./pair { Pair }
@@ -20,3 +21,8 @@ pub data Round {
 }
 
 pub fn Round.is_closed(self) -> Bool { @closed_at is not none }
+pub fn Round.is_past_due(self, now: Moment) -> Bool { now >= @due }
+
+pub fn Round.check_open(self) {
+  if @is_closed() { fail error.conflict("the round is closed", code: "closed") }
+}

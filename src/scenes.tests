@@ -56,3 +56,19 @@ pub fn open_round(coordinator: TestClient, title: Str, labs: [Text]) -> Text {
 
 // A refusal's status and code, as in "409 lot_used".
 pub fn refusal(reply: Reply) -> Text { "{reply.status()} {reply.text_at("error")}" }
+
+// A laboratory's two sample codes, in the order that it's given them.
+pub fn sample_codes(lab: TestClient, round: Str) -> List<Text> {
+  reply = lab.get("{round}/samples")
+  List.filled_by(2, at => reply.text_at("samples.{at}.code"))
+}
+
+// Reports one tray of 100 seeds, of which the rest didn't germinate.
+pub fn report(lab: TestClient, round: Str, code: Str, normal: Int) -> Reply {
+  tray = json.object()
+    .put("normal", normal)
+    .put("abnormal", 0)
+    .put("ungerminated", 100 - normal)
+    .finish()
+  lab.put("{round}/samples/{code}", `{"trays":[` + tray + "]}")
+}

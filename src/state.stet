@@ -6,6 +6,7 @@ import server/store
 import ./codes { Codes }
 import ./pair { Side }
 import ./round { Round }
+import ./trays { Tray }
 
 // A laboratory's account has role 0.
 pub const coordinator_role = 1
@@ -14,6 +15,13 @@ pub data Lab { name: Text }
 
 // One laboratory's part in one round.
 pub data Entry { codes: Codes }
+
+// A laboratory's counts for one sample.
+pub data Report { trays: List<Tray> }
+
+pub fn report_key(round_id: Str, lab: Str, side: Side) -> (Text, Text, Text) {
+  (round_id, lab, side.name)
+}
 
 pub data RoundIndexes { lot: store.Index<Text> }
 
@@ -47,6 +55,9 @@ pub type State {
   // By round and laboratory.
   pub entries: store.Table<(Text, Text), Private<Entry>, store.InMemory, EntryIndexes> =
     store.Table(),
+
+  // By `report_key`.
+  pub reports: store.Table<(Text, Text, Text), Private<Report>> = store.Table(),
 }
 
 pub State is store.Tables
@@ -59,7 +70,7 @@ pub State is saved_state.Stored {
   // The routes refuse a bad request themselves. These are for the day that one has a bug.
   fn rules(before: State, after: State, edit tx: Tx) {
     // A new table won't compile until it's listed here.
-    State { labs, rounds, entries } = after
+    State { labs, rounds, entries, reports } = after
     is_coordinator = tx.role >= coordinator_role
 
     labs_are_registered = labs.all_changes(before.labs, (id, _, lab) => {
@@ -90,5 +101,29 @@ pub State is saved_state.Stored {
     })
 
     tx.guard_rule("an entry keeps its laboratory and its codes", codes_are_fixed)
+
+    own_reports = reports.all_changes(before.reports, ((round_id, lab, _), _, report) => {
+      lab == tx.user_id and report?.owner == lab and entries.has((round_id, lab))
+    })
+
+    kept_own_reports =
+      tx.keeps_rule("only its own laboratory changes a report, and none is removed", own_reports)
+    proved require kept_own_reports
+
+    reports_in_time = reports.all_changes(before.reports, ((round_id, _, _), _, _) => {
+      before.rounds.get(round_id) is some(round) and round.closed_at is none and tx.now < round.due
+    })
+
+    kept_reports_in_time =
+      tx.keeps_rule("no report changes after the deadline or closing", reports_in_time)
+    proved require kept_reports_in_time
+
+    trays_add_up = reports.all_changes(before.reports, ((round_id, lab, _), _, stored) => {
+      report = stored?.read(private_rows.read_as(lab)) else return false
+      rounds.get(round_id) is some(round) and round.sowing.miscount(report.trays) is none
+    })
+
+    kept_trays_add_up = tx.keeps_rule("every tray adds up to the seeds sown", trays_add_up)
+    proved require kept_trays_add_up
   }
 }

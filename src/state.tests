@@ -2,7 +2,7 @@
 // would notice if a rule were weakened or removed.
 import ./pair { Pair }
 import ./round { Lot }
-import ./trays { Sowing }
+import ./trays { InTray, Sowing }
 
 // Returns whether the rules let `user_id` make this edit.
 fn is_allowed(before: State, user_id: Str, make_edit: fn(edit State)) -> Bool {
@@ -74,4 +74,38 @@ test "an entry keeps its laboratory and its codes" {
 test "no code is issued twice" {
   expect with_round().entries.has_conflict(("autumn", "north"), entry("north", "R1"))
   expect not with_round().entries.has_conflict(("autumn", "north"), entry("north", "R2"))
+}
+
+fn State.report(edit self, lab: Str, normal: InTray) {
+  trays: List<Tray> = [Tray { normal, abnormal: 5, ungerminated: 5 }]
+  @reports.put(report_key("spring", lab, :a), Private(lab, Report { trays }))
+}
+
+test "only its own laboratory changes a report, and none is removed" {
+  var before = with_round()
+  expect is_allowed(before, "north", state => state.report("north", 90))
+  expect not is_allowed(before, each("south", "coordinator"), state => state.report("north", 90))
+  expect not is_allowed(before, "south", state => state.report("south", 90))
+  before.report("north", 90)
+  expect not is_allowed(
+    before,
+    "north",
+    state => state.reports.remove(report_key("spring", "north", :a)),
+  )
+}
+
+test "no report changes after the deadline or closing" {
+  var before = with_round()
+  is_late = each(true, false)
+  before.change_round(round => if is_late {
+    round.due = Moment.epoch()
+  } else {
+    round.closed_at = Moment.epoch()
+  })
+
+  expect not is_allowed(before, "north", state => state.report("north", 90))
+}
+
+test "every tray adds up to the seeds sown" {
+  expect not is_allowed(with_round(), "north", state => state.report("north", each(89, 91)))
 }

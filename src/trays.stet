@@ -21,7 +21,7 @@ pub data Tray is Json { normal: InTray, abnormal: InTray, ungerminated: InTray }
 pub data Totals is Json { normal: Seeds, abnormal: Seeds, ungerminated: Seeds }
 
 // `tray` counts from 1.
-pub type Miscount = wrong_number_of_trays | wrong_sum(tray: Int, counted: Int)
+pub type Miscount = wrong_number_of_trays | wrong_sum(tray: Int)
 
 pub fn Sowing.seeds(self) -> Seeds { @trays * @seeds_per_tray }
 
@@ -35,7 +35,7 @@ pub fn Sowing.miscount(self, trays: [Tray]) -> Miscount? {
   if trays.size != @trays { return :wrong_number_of_trays }
   for at, tray in trays {
     counted = tray.normal + tray.abnormal + tray.ungerminated
-    if counted != @seeds_per_tray { return :wrong_sum(tray: at + 1, counted: counted) }
+    if counted != @seeds_per_tray { return :wrong_sum(tray: at + 1) }
   }
 
   none

@@ -11,8 +11,8 @@ test "counts that add up in every tray are valid" {
 }
 
 test "a seed too many in one tray doesn't make up for one too few in another" {
-  expect two_trays.miscount([tray(45, 3, 3), tray(45, 3, 1)]) == :wrong_sum(tray: 1, counted: 51)
-  expect two_trays.miscount([tray(45, 3, 2), tray(45, 3, 1)]) == :wrong_sum(tray: 2, counted: 49)
+  expect two_trays.miscount([tray(45, 3, 3), tray(45, 3, 1)]) == :wrong_sum(tray: 1)
+  expect two_trays.miscount([tray(45, 3, 2), tray(45, 3, 1)]) == :wrong_sum(tray: 2)
 }
 
 test "no tray may be left out or added" {

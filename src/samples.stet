@@ -1,0 +1,77 @@
+// The routes by which a laboratory sees its samples and reports on them.
+import error
+import json { Json }
+import server/http { Request, Response, SignedIn }
+import server/private_rows { Private }
+import server/verbs { Verbs }
+import ./access
+import ./pair { Side }
+import ./state { database, Report, report_key }
+import ./trays { Sowing, Tray }
+
+pub fn add_routes(edit router: http.Router<Text>) {
+  router.read("GET /rounds/:id/samples", list)
+  router.write("PUT /rounds/:id/samples/:code", save_report)
+}
+
+// `trays` is left out until there's a report, and `lot` until closing.
+data Sample is Json { code: Text, lot: Side? = none, trays: List<Tray>? }
+data Samples is Json { lab_code: Text, samples: List<Sample> }
+
+fn list(caller: SignedIn<Text>, request: Request, id: Str) -> Samples {
+  viewer = access.viewer_for(caller)
+  database.read(request, state => {
+    codes = viewer.own_entry(state, id).codes
+    is_closed = viewer.round(state, id).is_closed()
+    samples = Side.all.map(side => Sample {
+      code: codes.samples.at(side),
+      lot: if is_closed { side } else { none },
+      trays: viewer.own_report(state, id, side)?.trays,
+    })
+
+    // In the order of the lots, they'd tell two laboratories which of their samples match.
+    Samples { lab_code: codes.lab, samples: samples.sorted_by(sample => sample.code[..]) }
+  })
+}
+
+data NewReport is Json { trays: List<Tray> }
+
+// A second report on a sample replaces the first.
+fn save_report(
+  caller: SignedIn<Text>,
+  request: Request,
+  id: Str,
+  code: Str,
+  new: NewReport,
+) -> Response {
+  database.write(request, caller, (state, tx) => {
+    viewer = access.writer_for(tx)
+    samples = viewer.own_entry(state, id).codes.samples
+    side = error.found(Side.all.first_where(side => samples.at(side) == code))
+    round = viewer.round(state, id)
+    round.check_open()
+    if round.is_past_due(tx.now) {
+      fail error.conflict("the deadline has passed", code: "past_due")
+    }
+
+    check_counts(round.sowing, new.trays)
+    state.reports.put(
+      report_key(id, tx.user_id, side),
+      Private(tx.user_id, Report { trays: new.trays }),
+    )
+    http.json_of(200, Sample { code, trays: new.trays })
+  })
+}
+
+// A refusal is logged, so it doesn't repeat any of the counts.
+fn check_counts(sowing: Sowing, trays: [Tray]) {
+  miscount = sowing.miscount(trays) else return
+  match miscount {
+    :wrong_number_of_trays =>
+      fail error.bad_request("the number of trays has to be {sowing.trays}", code: "bad_counts")
+    :wrong_sum(tray) => fail error.bad_request(
+      "tray {tray} doesn't add up to the {sowing.seeds_per_tray} seeds sown",
+      code: "bad_counts",
+    )
+  }
+}

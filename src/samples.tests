@@ -1,0 +1,92 @@
+import tasks
+import server/scenarios { anonymous, checkpoint, day, move_clock, TestClient }
+import server/two_worlds
+import ./main
+import ./scenes {
+  add_labs, coordinator_settings, ids, log_in, open_round, refusal, report, sample_codes, TestLab,
+}
+
+with scenarios
+
+fn with_server(scene: fn()) {
+  scenarios.run(main.main, settings: coordinator_settings, scene)
+}
+
+fn five_in_a_round() -> (TestClient, List<TestLab>, Text) {
+  coordinator = log_in("coordinator")
+  labs = add_labs(coordinator, 5)
+  round = open_round(coordinator, "Spring", ids(labs))
+  (coordinator, labs, round)
+}
+
+test "a laboratory can correct its report until the deadline" {
+  with_server(() => {
+    (_, labs, round) = five_in_a_round()
+    lab = labs[0].client
+    code = sample_codes(lab, round)[1]
+    expect report(lab, round, code, 9).status() == 200
+    move_clock(day * 14 - 1m)
+    expect report(lab, round, code, 90).status() == 200
+    move_clock(1m)
+    expect refusal(report(lab, round, code, 95)) == "409 past_due"
+
+    seen = lab.get("{round}/samples")
+    expect seen.int_at("samples.1.trays.0.normal") == 90
+    expect not seen.json_at("samples.0").contains("trays") and not seen.body.contains(`"lot"`)
+  })
+}
+
+test "counts that don't add up are refused, and aren't logged" {
+  with_server(() => {
+    (_, labs, round) = five_in_a_round()
+    lab = labs[0].client
+    path = "{round}/samples/{sample_codes(lab, round)[0]}"
+    since = checkpoint()
+    over = lab.put(path, `{"trays":[{"normal":90,"abnormal":5,"ungerminated":6}]}`)
+    expect refusal(over) == "400 bad_counts"
+    expect over.text_at("message") == "tray 1 doesn't add up to the 100 seeds sown"
+    expect not since.was_logged("normal")
+    expect refusal(lab.put(path, `{"trays":[]}`)) == "400 bad_counts"
+    expect lab.put(path, `{"trays":[{"normal":101,"abnormal":-1,"ungerminated":0}]}`).status()
+      == 400
+    expect lab.put(path, `{"trays":[{"normal":100}]}`).status() == 400
+    expect not lab.get("{round}/samples").contains("trays")
+  })
+}
+
+test "nobody can report on another's sample, even with its code" {
+  with_server(() => {
+    (coordinator, labs, round) = five_in_a_round()
+    code = sample_codes(labs[0].client, round)[0]
+    expect report(labs[1].client, round, code, 90).status() == 404
+    expect report(coordinator, round, code, 90).status() == 404
+  })
+}
+
+test "neither another laboratory nor the coordinator can tell what was reported" {
+  two_worlds.run(with_server, worlds => {
+    (coordinator, labs, round) = five_in_a_round()
+    lab = labs[0].client
+    code = sample_codes(lab, round)[0]
+    _ = worlds.secretly_either(
+      owner: lab,
+      outsiders: [labs[1].client, coordinator, anonymous()],
+      () => report(lab, round, code, 90),
+      () => report(lab, round, code, 35),
+    )
+  })
+}
+
+test "whatever fails, an accepted report is kept" {
+  with_server(() => {
+    (_, labs, round) = five_in_a_round()
+    codes = labs.map(lab => copy sample_codes(lab.client, round)[0])
+    replies =
+      simulate(() => tasks.map_index(3, at => report(labs[at].client, round, codes[at], 80 + at)))
+    for at, reply in replies {
+      if reply.end is :status(200) {
+        expect labs[at].client.get("{round}/samples").int_at("samples.0.trays.0.normal") == 80 + at
+      }
+    }
+  })
+}
