@@ -30,7 +30,10 @@ fn Viewer.read<T: Copy>(self, stored: Private<T>) -> T? {
   stored.read(private_rows.read_as(if @is_coordinator { stored.owner } else { @id }))
 }
 
-pub fn Viewer.read_lab(self, stored: Private<Lab>) -> Lab? { @read(stored) }
+// Another laboratory's row gets 404, as if it didn't exist.
+pub fn Viewer.lab(self, state: State, lab: Str) -> Lab {
+  error.found(@read(error.found(state.labs.get(lab))))
+}
 
 // To a laboratory, a round that it isn't in doesn't exist.
 pub fn Viewer.round(self, state: State, id: Str) -> Round {
@@ -45,10 +48,8 @@ pub fn Viewer.read_lots(self, round: Round) -> Pair<Lot>? {
   if @is_coordinator or round.is_closed() { round.lots } else { none }
 }
 
-// A coordinator has no entry of their own, so they get 404 too.
-pub fn Viewer.own_entry(self, state: State, round_id: Str) -> Entry {
-  stored = error.found(state.entries.get((round_id, @id)))
-  error.found(@read(stored))
+pub fn Viewer.entry(self, state: State, round_id: Str, lab: Str) -> Entry {
+  error.found(@read(error.found(state.entries.get((round_id, lab)))))
 }
 
 // While its round is open, this is the only way to a report, and it's no use to a coordinator.

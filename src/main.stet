@@ -12,6 +12,7 @@ import server/private_rows
 import server/saved_state
 import ./access
 import ./accounts
+import ./entries
 import ./labs
 import ./rounds
 import ./samples
@@ -28,6 +29,7 @@ fn add_routes(edit router: http.Router<Text>) {
   accounts.add_routes(edit router)
   labs.add_routes(edit router)
   rounds.add_routes(edit router)
+  entries.add_routes(edit router)
   samples.add_routes(edit router)
   router.health("/healthz", () => true)
 }
@@ -44,7 +46,7 @@ fn main() {
   http_config = http.Config {
     max_body: 65_536,
     staff_role: coordinator_role,
-    logged_params: ["id"],  // The log shows each write's :id, so it mustn't be a secret.
+    logged_params: ["id", "lab", "lot"],  // The log shows these, so a sample's :code isn't one.
   }
 
   // Check the settings first, since opening the data may upgrade it, and that can't be undone.

@@ -60,7 +60,7 @@ fn set_up_customer(name: Str) -> Customer {
   Customer {
     people: [lab.client],
     staff: [coordinator],
-    staff_only: ["POST /labs", "POST /rounds"],
+    staff_only: ["POST /labs", "POST /rounds", "/rounds/:id/entries/*", "/rounds/:id/lots/*"],
     leavers: [(spare, spare.new_request("POST", "/logout", ""))],
   }
 }

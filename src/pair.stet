@@ -2,6 +2,7 @@
 import json { Json }
 
 pub type Side = a | b
+pub Side is Json
 
 pub data Pair<T> { a: T, b: T }
 pub Pair<T: Json> is Json

@@ -9,7 +9,7 @@ import ./access { Viewer }
 import ./codes
 import ./consensus { min_reports }
 import ./paging { Page, Wanted }
-import ./pair { Pair }
+import ./pair { Pair, Side }
 import ./round { Label, Lot, Round }
 import ./state { database, Entry, State }
 import ./trays { Sowing }
@@ -20,6 +20,7 @@ pub fn add_routes(edit router: http.Router<Text>) {
   router.write("POST /rounds", open)
   router.read("GET /rounds", list)
   router.read("GET /rounds/:id", show)
+  router.write("PUT /rounds/:id/lots/:lot/uniformity", record_uniformity)
 }
 
 data RoundView is Json {
@@ -45,7 +46,6 @@ data NewRound is Json {
 }
 
 fn open(coordinator: Staff<Text>, request: Request, new: NewRound) -> Response {
-  viewer = access.viewer_for(http.caller_of_staff(coordinator))
   database.write(request, coordinator, (state, tx) => {
     check_labs(state, new.labs)
     error.check(tx.now < new.due, "the deadline has already passed", code: "bad_deadline")
@@ -61,7 +61,7 @@ fn open(coordinator: Staff<Text>, request: Request, new: NewRound) -> Response {
 
     state.rounds.insert(id, round)
     for lab in new.labs { enter(edit state, id, lab) }
-    http.json_of(201, view(viewer, id, round))
+    http.json_of(201, view(access.writer_for(tx), id, round))
   })
 }
 
@@ -115,4 +115,29 @@ fn list(caller: SignedIn<Text>, request: Request, wanted: Wanted) -> Page<RoundV
 fn show(caller: SignedIn<Text>, request: Request, id: Str) -> RoundView {
   viewer = access.viewer_for(caller)
   database.read(request, state => view(viewer, id, viewer.round(state, id)))
+}
+
+data Verdict is Json { passed: Bool }
+
+fn record_uniformity(
+  coordinator: Staff<Text>,
+  request: Request,
+  id: Str,
+  lot: Side,
+  verdict: Verdict,
+) -> Response {
+  database.write(request, coordinator, (state, tx) => {
+    viewer = access.writer_for(tx)
+    var round = viewer.round(state, id)
+    round.check_open()
+
+    // Otherwise a lot could be checked again and again until it passed.
+    if verdict.passed and round.lots.at(lot).uniformity is :failed {
+      fail error.conflict("the lot has already failed its check", code: "lot_failed")
+    }
+
+    round.lots.at(lot).uniformity = if verdict.passed { :passed } else { :failed }
+    state.rounds.put(id, round)
+    http.json_of(200, view(viewer, id, round))
+  })
 }

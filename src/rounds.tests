@@ -1,6 +1,9 @@
 import server/scenarios
 import ./main
-import ./scenes { add_labs, coordinator_settings, ids, log_in, new_round, open_round, refusal }
+import ./scenes {
+  add_labs, check_lot, coordinator_settings, five_in_a_round, ids, log_in, new_round, open_round,
+  refusal,
+}
 
 with scenarios
 
@@ -55,5 +58,18 @@ test "a lot is issued only once, however its name is typed" {
       request = new_round("Autumn", labs).replace("Autumn barley", used)
       expect refusal(coordinator.post("/rounds", request)) == "409 lot_used"
     }
+  })
+}
+
+test "a lot that has passed can still fail, and one that has failed stays failed" {
+  with_server(() => {
+    (coordinator, labs, round) = five_in_a_round()
+    expect check_lot(labs[0].client, round, "a", false).status() == 403
+    expect check_lot(coordinator, round, "c", true).status() == 404
+    expect check_lot(coordinator, round, "b", true).text_at("lots.b.uniformity") == "passed"
+    expect check_lot(coordinator, round, "b", false).text_at("lots.b.uniformity") == "failed"
+    expect refusal(check_lot(coordinator, round, "b", true)) == "409 lot_failed"
+    expect coordinator.get(round).text_at("lots.a.uniformity") == "unchecked"
+    expect not labs[0].client.get(round).contains("failed")
   })
 }

@@ -21,7 +21,7 @@ data Samples is Json { lab_code: Text, samples: List<Sample> }
 fn list(caller: SignedIn<Text>, request: Request, id: Str) -> Samples {
   viewer = access.viewer_for(caller)
   database.read(request, state => {
-    codes = viewer.own_entry(state, id).codes
+    codes = viewer.entry(state, id, viewer.id).codes
     is_closed = viewer.round(state, id).is_closed()
     samples = Side.all.map(side => Sample {
       code: codes.samples.at(side),
@@ -46,7 +46,7 @@ fn save_report(
 ) -> Response {
   database.write(request, caller, (state, tx) => {
     viewer = access.writer_for(tx)
-    samples = viewer.own_entry(state, id).codes.samples
+    samples = viewer.entry(state, id, viewer.id).codes.samples
     side = error.found(Side.all.first_where(side => samples.at(side) == code))
     round = viewer.round(state, id)
     round.check_open()

@@ -2,21 +2,12 @@ import tasks
 import server/scenarios { anonymous, checkpoint, day, move_clock, TestClient }
 import server/two_worlds
 import ./main
-import ./scenes {
-  add_labs, coordinator_settings, ids, log_in, open_round, refusal, report, sample_codes, TestLab,
-}
+import ./scenes { coordinator_settings, five_in_a_round, refusal, report, sample_codes, TestLab }
 
 with scenarios
 
 fn with_server(scene: fn()) {
   scenarios.run(main.main, settings: coordinator_settings, scene)
-}
-
-fn five_in_a_round() -> (TestClient, List<TestLab>, Text) {
-  coordinator = log_in("coordinator")
-  labs = add_labs(coordinator, 5)
-  round = open_round(coordinator, "Spring", ids(labs))
-  (coordinator, labs, round)
 }
 
 test "a laboratory can correct its report until the deadline" {

@@ -72,3 +72,22 @@ pub fn report(lab: TestClient, round: Str, code: Str, normal: Int) -> Reply {
     .finish()
   lab.put("{round}/samples/{code}", `{"trays":[` + tray + "]}")
 }
+
+// Returns the coordinator, the laboratories and the round's path.
+pub fn five_in_a_round() -> (TestClient, List<TestLab>, Text) {
+  coordinator = log_in("coordinator")
+  labs = add_labs(coordinator, 5)
+  round = open_round(coordinator, "Spring", ids(labs))
+  (coordinator, labs, round)
+}
+
+pub fn check_lot(coordinator: TestClient, round: Str, lot: Str, passed: Bool) -> Reply {
+  coordinator.put("{round}/lots/{lot}/uniformity", json.object().put("passed", passed).finish())
+}
+
+pub fn excuse(coordinator: TestClient, round: Str, lab: TestLab, is_excused: Bool = true) -> Reply {
+  coordinator.put(
+    "{round}/entries/{lab.id}/excused",
+    json.object().put("is_excused", is_excused).finish(),
+  )
+}

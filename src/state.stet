@@ -13,8 +13,9 @@ pub const coordinator_role = 1
 
 pub data Lab { name: Text }
 
-// One laboratory's part in one round.
-pub data Entry { codes: Codes }
+// One laboratory's part in one round. If it's excused, as when its parcel is lost, a sample that it
+// doesn't report isn't held against it.
+pub data Entry { codes: Codes, is_excused: Bool = false }
 
 // A laboratory's counts for one sample.
 pub data Report { trays: List<Tray> }
@@ -62,6 +63,10 @@ pub type State {
 
 pub State is store.Tables
 
+pub fn State.labs_in(self, round_id: Str) -> List<Text> {
+  @entries.all().under(round_id).keys().map(((_, lab)) => copy lab)
+}
+
 pub const database = saved_state.Database<State>.new()
 
 pub State is saved_state.Stored {
@@ -93,6 +98,17 @@ pub State is saved_state.Stored {
     })
 
     tx.guard_rule("a round keeps its deadline and its sowing", terms_are_fixed)
+
+    failures_are_final = rounds.all_changes(before.rounds, (_, old_round, new_round) => {
+      was = old_round else return true
+      round = new_round else return false
+      (was.lots.a.uniformity is not :failed or round.lots.a == was.lots.a)
+        and (was.lots.b.uniformity is not :failed or round.lots.b == was.lots.b)
+    })
+
+    kept_failures_are_final =
+      tx.keeps_rule("a lot that has failed stays failed", failures_are_final)
+    proved require kept_failures_are_final
 
     codes_are_fixed = entries.all_changes(before.entries, ((_, lab), old_entry, new_entry) => {
       reader = private_rows.read_as(lab)

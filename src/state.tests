@@ -109,3 +109,13 @@ test "no report changes after the deadline or closing" {
 test "every tray adds up to the seeds sown" {
   expect not is_allowed(with_round(), "north", state => state.report("north", each(89, 91)))
 }
+
+test "a lot that has failed stays failed" {
+  var before = with_round()
+  side = each(Side.all)
+  before.change_round(round => round.lots.at(side).uniformity = :failed)
+  expect not coordinator_may(
+    before,
+    state => state.change_round(round => round.lots.at(side).uniformity = :passed),
+  )
+}
