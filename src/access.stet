@@ -3,8 +3,9 @@ import error
 import server/http
 import server/private_rows { Private }
 import server/saved_state { Tx }
+import ./lot { Lot }
 import ./pair { Pair, Side }
-import ./round { Lot, Round }
+import ./round { Round }
 import ./state { coordinator_role, Entry, Lab, Report, report_key, State }
 
 // Who is asking: a coordinator, or else the laboratory that has this id.

@@ -1,16 +1,9 @@
 // A round: two lots, which every laboratory in it sows in the same way and reports on by a
 // deadline.
 import error
-import json { Json }
-import unicode
+import ./lot { Label, Lot }
 import ./pair { Pair }
 import ./trays { Sowing }
-
-pub type Label = Text
-  where not unicode.trim(it).is_empty() and it.char_count() <= 200, "needs 1 to 200 characters"
-
-pub type Uniformity = unchecked | passed | failed
-pub data Lot is Json { name: Label, uniformity: Uniformity = :unchecked }
 
 pub data Round {
   title: Label,

@@ -8,9 +8,10 @@ import server/verbs { Verbs }
 import ./access { Viewer }
 import ./codes
 import ./consensus { min_reports }
+import ./lot { Label, Lot }
 import ./paging { Page, Wanted }
 import ./pair { Pair, Side }
-import ./round { Label, Lot, Round }
+import ./round { Round }
 import ./state { database, Entry, State }
 import ./trays { Sowing }
 

@@ -1,7 +1,7 @@
 // These tests break each rule in `State.rules` on purpose. The routes never do, so nothing else
 // would notice if a rule were weakened or removed.
+import ./lot { Lot }
 import ./pair { Pair }
-import ./round { Lot }
 import ./trays { InTray, Sowing }
 
 // Returns whether the rules let `user_id` make this edit.

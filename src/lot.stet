@@ -1,0 +1,43 @@
+// A seed lot, and how each laboratory's sample of it is marked.
+import json { Json }
+import unicode
+import ./consensus { Consensus }
+import ./grading { Mark }
+import ./trays { Seeds }
+
+pub type Label = Text
+  where not unicode.trim(it).is_empty() and it.char_count() <= 200, "needs 1 to 200 characters"
+
+pub type Uniformity = unchecked | passed | failed
+
+// A lot counts only if it has a consensus, which it's given at closing.
+pub data Lot is Json {
+  name: Label,
+  uniformity: Uniformity = :unchecked,
+  consensus: Consensus? = none,
+} where consensus is none or uniformity is :passed
+
+// Takes each reported count of normal seedlings.
+pub fn Lot.settled(self, counts: [Seeds], sown: Seeds) -> Lot {
+  require sown > 0, every count in counts { count <= sown }
+  claim result.name == @name and result.uniformity == @uniformity
+  claim (result.consensus is not none) == (@uniformity is :passed and counts.size >= 5)
+
+  Lot {
+    ..self,
+    consensus: if @uniformity is :passed { consensus.find(counts, sown) } else { none },
+  }
+}
+
+// `normal` is none if the laboratory didn't report.
+pub fn Lot.mark(self, normal: Seeds?, is_excused: Bool) -> Mark {
+  claim if @uniformity is :failed { result is :not_counted }
+  claim (result is :missing) == (@consensus is not none and normal is none and not is_excused)
+  claim if @consensus is some(found) and normal is some(count) {
+    result.score() == found.score(count)
+  }
+
+  found = @consensus else return :not_counted
+  count = normal else return if is_excused { :excused } else { :missing }
+  :scored(found.score(count))
+}
