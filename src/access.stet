@@ -62,3 +62,11 @@ pub fn Viewer.own_report(self, state: State, round_id: Str, side: Side) -> Repor
   stored = try state.reports.get(report_key(round_id, @id, side))
   stored.read(private_rows.read_as(@id))
 }
+
+// Returns any laboratory's report, or none if it didn't make one. It's for scoring a closed round.
+pub fn unseal(state: State, round_id: Str, lab: Str, side: Side) -> Report? {
+  require state.rounds.get(round_id) is some(round) and round.closed_at is not none
+
+  stored = try state.reports.get(report_key(round_id, lab, side))
+  stored.read(private_rows.read_as(lab))
+}

@@ -14,6 +14,7 @@ import ./access
 import ./accounts
 import ./entries
 import ./labs
+import ./results
 import ./rounds
 import ./samples
 import ./state { coordinator_role, database }
@@ -22,6 +23,7 @@ import ./state { coordinator_role, database }
 claim never uses private_rows.read_as except [
   access.Viewer.read,
   access.Viewer.own_report,
+  access.unseal,
   state.State.rules,
 ]
 
@@ -31,6 +33,7 @@ fn add_routes(edit router: http.Router<Text>) {
   rounds.add_routes(edit router)
   entries.add_routes(edit router)
   samples.add_routes(edit router)
+  results.add_routes(edit router)
   router.health("/healthz", () => true)
 }
 

@@ -3,7 +3,8 @@ import server/access_test { Customer }
 import server/request_search
 import server/scenarios { anonymous, day, wait }
 import ./scenes {
-  add_lab, coordinator_settings, join, log_in, open_round, register, report, sample_codes,
+  add_lab, check_lot, close_round, coordinator_settings, join, log_in, open_round, register, report,
+  sample_codes,
 }
 
 with scenarios
@@ -55,12 +56,26 @@ fn set_up_customer(name: Str) -> Customer {
   lab = add_lab(coordinator, name)
   spare = log_in(name)
   others = List.filled_by(4, at => register(coordinator, "other {name} {at}"))
-  round = open_round(coordinator, name, [copy lab.id] + others)
-  expect report(lab.client, round, sample_codes(lab.client, round)[0], 90).status() == 200
+  labs = [copy lab.id] + others
+  (closed, open) =
+    (open_round(coordinator, "{name} 1", labs), open_round(coordinator, "{name} 2", labs))
+  for round in [closed, open] {
+    expect report(lab.client, round, sample_codes(lab.client, round)[0], 90).status() == 200
+  }
+
+  // With both lots failed, closing doesn't have to wait for the others.
+  for lot in ["a", "b"] { _ = check_lot(coordinator, closed, lot, false) }
+  expect close_round(coordinator, closed).status() == 204
   Customer {
     people: [lab.client],
     staff: [coordinator],
-    staff_only: ["POST /labs", "POST /rounds", "/rounds/:id/entries/*", "/rounds/:id/lots/*"],
+    staff_only: [
+      "POST /labs",
+      "POST /rounds",
+      "/rounds/:id/entries/*",
+      "/rounds/:id/lots/*",
+      "POST /rounds/:id/close",
+    ],
     leavers: [(spare, spare.new_request("POST", "/logout", ""))],
   }
 }

@@ -2,7 +2,9 @@ import tasks
 import server/scenarios { anonymous, checkpoint, day, move_clock, TestClient }
 import server/two_worlds
 import ./main
-import ./scenes { coordinator_settings, five_in_a_round, refusal, report, sample_codes, TestLab }
+import ./scenes {
+  close_round, coordinator_settings, five_in_a_round, refusal, report, sample_codes, TestLab,
+}
 
 with scenarios
 
@@ -65,6 +67,8 @@ test "neither another laboratory nor the coordinator can tell what was reported"
       () => report(lab, round, code, 90),
       () => report(lab, round, code, 35),
     )
+
+    for outsider in [labs[1].client, coordinator] { _ = close_round(outsider, round) }
   })
 }
 

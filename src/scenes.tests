@@ -91,3 +91,27 @@ pub fn excuse(coordinator: TestClient, round: Str, lab: TestLab, is_excused: Boo
     json.object().put("is_excused", is_excused).finish(),
   )
 }
+
+// Has each laboratory report its counts of normal seedlings for lots A and B, or not if it's none.
+pub fn report_all(coordinator: TestClient, round: Str, labs: [TestLab], counts: [(Int?, Int?)]) {
+  entries = coordinator.get("{round}/entries")
+  for at, (a, b) in counts {
+    expect entries.text_at("entries.{at}.lab") == labs[at].id
+    for (lot, count) in [("a", a), ("b", b)] {
+      code = entries.text_at("entries.{at}.samples.{lot}.code")
+      if count is some(normal) {
+        expect report(labs[at].client, round, code, normal).status() == 200
+      }
+    }
+  }
+}
+
+pub fn pass_lots(coordinator: TestClient, round: Str) {
+  for lot in ["a", "b"] {
+    expect check_lot(coordinator, round, lot, true).status() == 200
+  }
+}
+
+pub fn close_round(coordinator: TestClient, round: Str) -> Reply {
+  coordinator.post("{round}/close", "")
+}

@@ -4,9 +4,10 @@ import server/private_rows { Private }
 import server/saved_state { Tx }
 import server/store
 import ./codes { Codes }
-import ./pair { Side }
+import ./grading { Mark }
+import ./pair { Pair, Side }
 import ./round { Round }
-import ./trays { Tray }
+import ./trays { Totals, Tray }
 
 // A laboratory's account has role 0.
 pub const coordinator_role = 1
@@ -23,6 +24,9 @@ pub data Report { trays: List<Tray> }
 pub fn report_key(round_id: Str, lab: Str, side: Side) -> (Text, Text, Text) {
   (round_id, lab, side.name)
 }
+
+// What a laboratory found in a closed round, and how that was marked.
+pub data Outcome { counts: Pair<Totals?>, marks: Pair<Mark> }
 
 pub data RoundIndexes { lot: store.Index<Text> }
 
@@ -59,6 +63,10 @@ pub type State {
 
   // By `report_key`.
   pub reports: store.Table<(Text, Text, Text), Private<Report>> = store.Table(),
+
+  // By round and the laboratory's code. Everyone in the round may see these, so neither a row nor
+  // their order says whose it is.
+  pub outcomes: store.Table<(Text, Text), Outcome> = store.Table(),
 }
 
 pub State is store.Tables
@@ -66,6 +74,8 @@ pub State is store.Tables
 pub fn State.labs_in(self, round_id: Str) -> List<Text> {
   @entries.all().under(round_id).keys().map(((_, lab)) => copy lab)
 }
+
+fn State.is_closed(self, round_id: Str) -> Bool { @rounds.get(round_id)?.closed_at is not none }
 
 pub const database = saved_state.Database<State>.new()
 
@@ -75,7 +85,7 @@ pub State is saved_state.Stored {
   // The routes refuse a bad request themselves. These are for the day that one has a bug.
   fn rules(before: State, after: State, edit tx: Tx) {
     // A new table won't compile until it's listed here.
-    State { labs, rounds, entries, reports } = after
+    State { labs, rounds, entries, reports, outcomes } = after
     is_coordinator = tx.role >= coordinator_role
 
     labs_are_registered = labs.all_changes(before.labs, (id, _, lab) => {
@@ -141,5 +151,28 @@ pub State is saved_state.Stored {
 
     kept_trays_add_up = tx.keeps_rule("every tray adds up to the seeds sown", trays_add_up)
     proved require kept_trays_add_up
+
+    closing_is_final = rounds.all_changes(before.rounds, (id, _, _) => not before.is_closed(id))
+      and entries.all_changes(before.entries, ((id, _), _, _) => not before.is_closed(id))
+      and outcomes.all_changes(
+        before.outcomes,
+        ((id, _), _, _) => not before.is_closed(id) and after.is_closed(id),
+      )
+    kept_closing_is_final = tx.keeps_rule(
+      "outcomes appear at closing, and a closed round never changes",
+      closing_is_final,
+    )
+    proved require kept_closing_is_final
+
+    only_uniform_lots_count = outcomes.all_changes(before.outcomes, ((id, _), _, new_outcome) => {
+      marks = new_outcome?.marks else return false
+      lots = rounds.get(id)?.lots else return false
+      (lots.a.uniformity is :passed or marks.a is :not_counted)
+        and (lots.b.uniformity is :passed or marks.b is :not_counted)
+    })
+
+    kept_only_uniform_lots_count =
+      tx.keeps_rule("only a lot that passed its check counts", only_uniform_lots_count)
+    proved require kept_only_uniform_lots_count
   }
 }

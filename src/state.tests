@@ -1,6 +1,6 @@
 // These tests break each rule in `State.rules` on purpose. The routes never do, so nothing else
 // would notice if a rule were weakened or removed.
-import ./lot { Lot }
+import ./lot { Lot, Uniformity }
 import ./pair { Pair }
 import ./trays { InTray, Sowing }
 
@@ -118,4 +118,40 @@ test "a lot that has failed stays failed" {
     before,
     state => state.change_round(round => round.lots.at(side).uniformity = :passed),
   )
+}
+
+fn State.close(edit self) { @change_round(round => round.closed_at = Moment.epoch()) }
+
+fn State.mark(edit self, marks: Pair<Mark>) {
+  @outcomes.put(("spring", "R1"), Outcome { counts: Pair { a: none, b: none }, marks })
+}
+
+const neither = Pair<Mark> { a: :not_counted, b: :not_counted }
+
+test "outcomes appear at closing, and a closed round never changes" {
+  var before = with_round()
+  expect coordinator_may(before, state => {
+    state.close()
+    state.mark(neither)
+  })
+
+  expect not coordinator_may(before, state => state.mark(neither))
+  before.close()
+  expect not coordinator_may(before, state => state.mark(neither))
+  expect not coordinator_may(before, state => state.change_round(round => round.closed_at = none))
+  expect not coordinator_may(
+    before,
+    state => state.entries.put(("spring", "south"), entry("south", "R2")),
+  )
+}
+
+test "only a lot that passed its check counts" {
+  var before = with_round(), marks = neither
+  (side, uniformity) = (each(Side.all), each(Uniformity.all))
+  before.change_round(round => round.lots.at(side).uniformity = uniformity)
+  marks.at(side) = :missing
+  expect coordinator_may(before, state => {
+    state.close()
+    state.mark(marks)
+  }) == (uniformity is :passed)
 }
