@@ -6,7 +6,8 @@ import server/saved_state { Tx }
 import ./lot { Lot }
 import ./pair { Pair, Side }
 import ./round { Round }
-import ./state { coordinator_role, Entry, Lab, Report, report_key, State }
+import ./standing { Standing }
+import ./state { coordinator_role, Entry, Lab, Report, report_key, State, Step }
 
 // Who is asking: a coordinator, or else the laboratory that has this id.
 pub check Viewer { pub readonly id: Text, pub readonly is_coordinator: Bool }
@@ -34,6 +35,13 @@ fn Viewer.read<T: Copy>(self, stored: Private<T>) -> T? {
 // Another laboratory's row gets 404, as if it didn't exist.
 pub fn Viewer.lab(self, state: State, lab: Str) -> Lab {
   error.found(@read(error.found(state.labs.get(lab))))
+}
+
+pub fn Viewer.step(self, stored: Private<Step>) -> Step { error.found(@read(stored)) }
+
+pub fn Viewer.standing(self, state: State, lab: Str) -> Standing {
+  stored = state.history.get((lab, state.history.count_under(lab))) else return Standing {}
+  @step(stored).standing
 }
 
 // To a laboratory, a round that it isn't in doesn't exist.

@@ -1,14 +1,17 @@
-// Closing a round, which unseals its reports and scores them in one change.
+// Closing a round, which unseals its reports, scores them and moves each laboratory's standing, all
+// in one change.
 import error
+import server/private_rows { Private }
 import server/saved_state { Tx }
 import ./access { Viewer }
+import ./grading
 import ./pair { Pair, Side }
 import ./round { Round }
-import ./state { Outcome, report_key, State }
+import ./state { Outcome, report_key, State, Step }
 import ./trays { Totals }
 
 // One laboratory's entry and reports.
-data Submission { code: Text, is_excused: Bool, counts: Pair<Totals?> }
+data Submission { lab: Text, code: Text, is_excused: Bool, counts: Pair<Totals?> }
 
 pub fn close(edit state: State, tx: Tx, id: Str) {
   viewer = access.writer_for(tx)
@@ -27,9 +30,12 @@ pub fn close(edit state: State, tx: Tx, id: Str) {
 
   state.rounds.put(id, Round { ..round, lots })
   for submission in submissions {
-    Submission { code, is_excused, counts } = submission
+    Submission { lab, code, is_excused, counts } = submission
     marks = Pair.of(side => lots.at(side).mark(counts.at(side)?.normal, is_excused))
     state.outcomes.insert((id, code), Outcome { counts, marks })
+    standing = viewer.standing(state, lab).after(grading.grade(marks))
+    number = state.history.count_under(lab) + 1
+    state.history.insert((lab, number), Private(lab, Step { round_id: id, code, standing }))
   }
 }
 
@@ -56,5 +62,5 @@ fn unseal(viewer: Viewer, state: State, id: Str, lab: Str) -> Submission {
   entry = viewer.entry(state, id, lab)
   counts =
     Pair.of(side => access.unseal(state, id, lab, side).map(report => trays.totals(report.trays)))
-  Submission { code: entry.codes.lab, is_excused: entry.is_excused, counts }
+  Submission { lab, code: entry.codes.lab, is_excused: entry.is_excused, counts }
 }

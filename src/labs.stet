@@ -1,14 +1,23 @@
-// The routes for the register of laboratories.
+// The routes for the register of laboratories, and for following one across rounds.
 import json { Json }
 import server/auth
-import server/http { Request, Response, Staff }
+import server/http { Request, Response, SignedIn, Staff }
 import server/members
 import server/password_reset
 import server/private_rows { Private }
 import server/verbs { Verbs }
-import ./state { database, Lab }
+import ./access { Viewer }
+import ./paging { Page, Wanted }
+import ./results { OutcomeView }
+import ./standing { Standing }
+import ./state { database, Lab, State, Step }
 
-pub fn add_routes(edit router: http.Router<Text>) { router.write("POST /labs", register) }
+pub fn add_routes(edit router: http.Router<Text>) {
+  router.write("POST /labs", register)
+  router.read("GET /labs", list)
+  router.read("GET /labs/:id", show)
+  router.read("GET /labs/:id/history", history)
+}
 
 data NewLab is Json { name: Text }
 data Registered is Json { id: Text, name: Text }
@@ -22,5 +31,43 @@ fn register(coordinator: Staff<Text>, request: Request, new: NewLab) -> Response
     state.labs.put(member.id, Private(member.id, Lab { name: member.name }))
     http.json_of(201, Registered { id: member.id, name: member.name })
       .with_token("invitation", invitation)
+  })
+}
+
+data LabView is Json { id: Text, name: Text, standing: Standing }
+
+fn view(viewer: Viewer, state: State, id: Str) -> LabView {
+  LabView { id, name: viewer.lab(state, id).name, standing: viewer.standing(state, id) }
+}
+
+fn list(coordinator: Staff<Text>, request: Request, wanted: Wanted) -> Page<LabView> {
+  viewer = access.viewer_for(http.caller_of_staff(coordinator))
+  database.read(request, state => {
+    Page.of(state.labs.all().page(wanted.from, wanted.limit, (id, _) => view(viewer, state, id)))
+  })
+}
+
+fn show(caller: SignedIn<Text>, request: Request, id: Str) -> LabView {
+  viewer = access.viewer_for(caller)
+  database.read(request, state => view(viewer, state, id))
+}
+
+// `standing` is the laboratory's standing just after this round.
+data PastRound is Json { round: Text, title: Text, outcome: OutcomeView, standing: Standing }
+
+// The round that closed last comes first.
+fn history(caller: SignedIn<Text>, request: Request, id: Str, wanted: Wanted) -> Page<PastRound> {
+  viewer = access.viewer_for(caller)
+  database.read(request, state => {
+    _ = viewer.lab(state, id)
+    Page.of(
+      state.history.all().under(id).reversed().page(wanted.from, wanted.limit, (_, stored) => {
+        Step { round_id, code, standing } = viewer.step(stored)
+        outcome =
+          state.outcomes.get((round_id, code)) else panic("a step is saved with its outcome")
+        title = viewer.round(state, round_id).title
+        PastRound { round: round_id, title, outcome: results.view(code, outcome), standing }
+      })
+    )
   })
 }

@@ -70,7 +70,7 @@ fn set_up_customer(name: Str) -> Customer {
     people: [lab.client],
     staff: [coordinator],
     staff_only: [
-      "POST /labs",
+      "GET POST /labs",
       "POST /rounds",
       "/rounds/:id/entries/*",
       "/rounds/:id/lots/*",

@@ -7,6 +7,7 @@ import ./codes { Codes }
 import ./grading { Mark }
 import ./pair { Pair, Side }
 import ./round { Round }
+import ./standing { Standing }
 import ./trays { Totals, Tray }
 
 // A laboratory's account has role 0.
@@ -27,6 +28,9 @@ pub fn report_key(round_id: Str, lab: Str, side: Side) -> (Text, Text, Text) {
 
 // What a laboratory found in a closed round, and how that was marked.
 pub data Outcome { counts: Pair<Totals?>, marks: Pair<Mark> }
+
+// One round in a laboratory's history: the key of its outcome, and the standing that it led to.
+pub data Step { round_id: Text, code: Text, standing: Standing }
 
 pub data RoundIndexes { lot: store.Index<Text> }
 
@@ -67,6 +71,9 @@ pub type State {
   // By round and the laboratory's code. Everyone in the round may see these, so neither a row nor
   // their order says whose it is.
   pub outcomes: store.Table<(Text, Text), Outcome> = store.Table(),
+
+  // By laboratory and a number, which counts its rounds from 1 in the order that they closed.
+  pub history: store.Table<(Text, Int), Private<Step>> = store.Table(),
 }
 
 pub State is store.Tables
@@ -85,7 +92,7 @@ pub State is saved_state.Stored {
   // The routes refuse a bad request themselves. These are for the day that one has a bug.
   fn rules(before: State, after: State, edit tx: Tx) {
     // A new table won't compile until it's listed here.
-    State { labs, rounds, entries, reports, outcomes } = after
+    State { labs, rounds, entries, reports, outcomes, history } = after
     is_coordinator = tx.role >= coordinator_role
 
     labs_are_registered = labs.all_changes(before.labs, (id, _, lab) => {
@@ -174,5 +181,23 @@ pub State is saved_state.Stored {
     kept_only_uniform_lots_count =
       tx.keeps_rule("only a lot that passed its check counts", only_uniform_lots_count)
     proved require kept_only_uniform_lots_count
+
+    standing_follows_grades = history.all_changes(
+      before.history,
+      ((lab, number), old_step, new_step) => {
+        reader = private_rows.read_as(lab)
+        step = new_step?.read(reader) else return false
+        outcome = outcomes.get((step.round_id, step.code)) else return false
+        previous = history.get((lab, number - 1))?.read(reader)?.standing else Standing {}
+        old_step is none
+          and not before.is_closed(step.round_id)
+          and entries.get((step.round_id, lab))?.read(reader)?.codes.lab == step.code
+          and step.standing == previous.after(grading.grade(outcome.marks))
+      },
+    )
+    tx.guard_rule(
+      "a standing moves only at closing, by the laboratory's own grade",
+      standing_follows_grades,
+    )
   }
 }

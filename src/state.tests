@@ -155,3 +155,27 @@ test "only a lot that passed its check counts" {
     state.mark(marks)
   }) == (uniformity is :passed)
 }
+
+fn State.add_step(edit self, lab: Str, standing: Standing) {
+  @history.put((lab, 1), Private(lab, Step { round_id: "spring", code: "R1", standing }))
+}
+
+test "a standing moves only at closing, by the laboratory's own grade" {
+  var before = with_round()
+  before.change_round(round => round.lots.a.uniformity = :passed)
+  poor = Pair<Mark> { a: :missing, b: :not_counted }
+  warned = Standing {}.after(:poor)
+  (lab, standing) = (each("north", "south"), each(Standing {}, warned, warned.after(:poor)))
+  is_kept = coordinator_may(before, state => {
+    state.close()
+    state.mark(poor)
+    state.add_step(lab, standing)
+  })
+
+  expect is_kept == (lab == "north" and standing == warned)
+  before.close()
+  before.mark(poor)
+  expect not coordinator_may(before, state => state.add_step("north", warned))
+  before.add_step("north", warned)
+  expect not coordinator_may(before, state => state.history.remove(("north", 1)))
+}

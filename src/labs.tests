@@ -1,0 +1,98 @@
+import tasks
+import server/scenarios { TestClient }
+import ./main
+import ./scenes {
+  add_labs, check_lot, close_round, coordinator_settings, ids, log_in, open_round, pass_lots,
+  report_all, TestLab,
+}
+
+with scenarios
+
+fn with_server(scene: fn()) {
+  scenarios.run(main.main, settings: coordinator_settings, scene)
+}
+
+// Returns a round that's ready to close. The first laboratory finds `a` and `b`, and the other four
+// find about 90 and 70.
+fn played(coordinator: TestClient, labs: [TestLab], title: Str, a: Int, b: Int) -> Text {
+  round = open_round(coordinator, title, ids(labs))
+  report_all(coordinator, round, labs, [(a, b), (89, 68), (90, 70), (91, 72), (90, 70)])
+  pass_lots(coordinator, round)
+  round
+}
+
+fn status(lab: TestLab) -> Text { lab.client.get("/labs/{lab.id}").text_at("standing.status") }
+
+test "two poor rounds lead to probation, and two passes out of it" {
+  with_server(() => {
+    coordinator = log_in("coordinator")
+    labs = add_labs(coordinator, 5)
+    expect status(labs[0]) == "clear"
+    story = [
+      (70, 50, "warned"),
+      (90, 70, "warned"),
+      (70, 90, "probation"),
+      (90, 70, "probation"),
+      (90, 70, "clear"),
+    ]
+    for number, (a, b, expected) in story {
+      expect close_round(coordinator, played(coordinator, labs, "Round {number}", a, b)).status()
+        == 204
+      expect status(labs[0]) == expected and status(labs[1]) == "clear"
+    }
+
+    past = labs[0].client.get("/labs/{labs[0].id}/history")
+    expect past.int_at("items.size") == 5 and past.text_at("items.0.title") == "Round 4"
+    expect past.text_at("items.4.outcome.diagnosis.pattern") == "reads_low"
+    expect past.text_at("items.2.outcome.diagnosis.pattern") == "erratic"
+    expect past.json_at("items.2.standing") == `{"status":"probation","rounds_to_clear":2}`
+  })
+}
+
+test "a wild count on a failed lot doesn't turn a warning into probation" {
+  with_server(() => {
+    coordinator = log_in("coordinator")
+    labs = add_labs(coordinator, 5)
+    _ = close_round(coordinator, played(coordinator, labs, "Spring", 70, 50))
+    round = played(coordinator, labs, "Autumn", 10, 70)
+    _ = check_lot(coordinator, round, "a", false)
+    expect close_round(coordinator, round).status() == 204
+    expect status(labs[0]) == "warned"
+  })
+}
+
+test "a laboratory's standing and history are only for itself and the coordinator" {
+  with_server(() => {
+    coordinator = log_in("coordinator")
+    labs = add_labs(coordinator, 5)
+    _ = close_round(coordinator, played(coordinator, labs, "Spring", 70, 50))
+    for path in ["/labs/{labs[0].id}", "/labs/{labs[0].id}/history"] {
+      expect coordinator.get(path).contains("warned")
+      expect labs[1].client.get(path).status() == 404
+    }
+
+    expect coordinator.get("/labs").int_at("items.size") == 5
+    expect labs[1].client.get("/labs").status() == 403
+  })
+}
+
+test "whatever fails, two rounds that close together each count exactly once" {
+  set_time_limit(5m)
+  with_server(() => {
+    coordinator = log_in("coordinator")
+    labs = add_labs(coordinator, 5)
+    rounds = ["Spring", "Autumn"].map(title => played(coordinator, labs, title, 70, 50))
+    replies = simulate(() => tasks.map_index(3, at => close_round(coordinator, rounds[at % 2])))
+    for at, reply in replies {
+      if reply.end is :status(204) {
+        expect coordinator.get("{rounds[at % 2]}/results").status() == 200
+      }
+    }
+
+    for round in rounds { _ = close_round(coordinator, round) }
+    expect status(labs[0]) == "probation"
+    for lab in labs {
+      expect lab.client.get("/labs/{lab.id}/history").int_at("items.size") == 2
+    }
+  })
+}
