@@ -1,4 +1,5 @@
 // The routes for the register of laboratories, and for following one across rounds.
+import error
 import json { Json }
 import server/auth
 import server/http { Request, Response, SignedIn, Staff }
@@ -17,6 +18,7 @@ pub fn add_routes(edit router: http.Router<Text>) {
   router.read("GET /labs", list)
   router.read("GET /labs/:id", show)
   router.read("GET /labs/:id/history", history)
+  router.write("POST /labs/:id/invitation", invite_again)
 }
 
 data NewLab is Json { name: Text }
@@ -69,5 +71,34 @@ fn history(caller: SignedIn<Text>, request: Request, id: Str, wanted: Wanted) ->
         PastRound { round: round_id, title, outcome: results.view(code, outcome), standing }
       })
     )
+  })
+}
+
+// For a laboratory that has lost its password. Its old password and sessions stop working.
+fn invite_again(coordinator: Staff<Text>, request: Request, id: Str) -> Response {
+  invitation = auth.new_token()
+  database.write(request, coordinator, (state, tx) => {
+    name = access.writer_for(tx).lab(state, id).name
+
+    // The coordinator could accept the invitation themselves, and so read the report.
+    if state.has_sealed_report(id) {
+      fail error.conflict("the laboratory has a report in an open round", code: "has_sealed_report")
+    }
+
+    members.set_password(
+      edit tx,
+      id,
+      members.no_password(),
+      members.as_staff(coordinator),
+      database,
+    )
+    _ = password_reset.invite_by_hand(
+      edit tx,
+      name,
+      invitation,
+      members.as_staff(coordinator),
+      database,
+    )
+    http.json_of(201, Registered { id, name }).with_token("invitation", invitation)
   })
 }

@@ -2,8 +2,8 @@ import tasks
 import server/scenarios { TestClient }
 import ./main
 import ./scenes {
-  add_labs, check_lot, close_round, coordinator_settings, ids, log_in, open_round, pass_lots,
-  report_all, TestLab,
+  add_labs, check_lot, close_round, coordinator_settings, five_in_a_round, ids, join, refusal,
+  report, sample_codes, log_in, open_round, pass_lots, report_all, TestLab,
 }
 
 with scenarios
@@ -94,5 +94,39 @@ test "whatever fails, two rounds that close together each count exactly once" {
     for lab in labs {
       expect lab.client.get("/labs/{lab.id}/history").int_at("items.size") == 2
     }
+  })
+}
+
+test "a laboratory that lost its password is invited again, unless that would unseal a report" {
+  with_server(() => {
+    coordinator = log_in("coordinator")
+    labs = add_labs(coordinator, 5)
+    path = "/labs/{labs[0].id}"
+    round = played(coordinator, labs, "Spring", 70, 50)
+    expect refusal(coordinator.post("{path}/invitation", "")) == "409 has_sealed_report"
+    expect refusal(coordinator.post("/labs", `{"name":"lab0"}`)) == "409 taken"
+
+    _ = close_round(coordinator, round)
+    _ = open_round(coordinator, "Autumn", ids(labs))
+    invitation = coordinator.post("{path}/invitation", "").text_at("invitation")
+    expect labs[0].client.get(path).status() == 401
+    expect join(invitation, "lab0 password") == 204
+    expect log_in("lab0").get(path).text_at("standing.status") == "warned"
+  })
+}
+
+test "a report that races with a new invitation isn't left for whoever holds it" {
+  with_server(() => {
+    (coordinator, labs, round) = five_in_a_round()
+    code = sample_codes(labs[0].client, round)[0]
+    (reported, invited) = simulate(
+      only: [],
+      () => tasks.all(
+        () => report(labs[0].client, round, code, 90).status(),
+        () => coordinator.post("/labs/{labs[0].id}/invitation", "").status(),
+      ),
+    )
+
+    expect (reported, invited) is (200, 409) | (401 | 403, 201)
   })
 }

@@ -71,6 +71,7 @@ fn set_up_customer(name: Str) -> Customer {
     staff: [coordinator],
     staff_only: [
       "GET POST /labs",
+      "POST /labs/:id/invitation",
       "POST /rounds",
       "/rounds/:id/entries/*",
       "/rounds/:id/lots/*",

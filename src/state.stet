@@ -84,6 +84,12 @@ pub fn State.labs_in(self, round_id: Str) -> List<Text> {
 
 fn State.is_closed(self, round_id: Str) -> Bool { @rounds.get(round_id)?.closed_at is not none }
 
+pub fn State.has_sealed_report(self, lab: Str) -> Bool {
+  @entries.all_with_key(it => it.lab, lab).keys().any(((round_id, _)) => {
+    not @is_closed(round_id) and @reports.count_under((round_id, lab)) > 0
+  })
+}
+
 pub const database = saved_state.Database<State>.new()
 
 pub State is saved_state.Stored {
