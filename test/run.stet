@@ -1,12 +1,18 @@
-// Runs the built server on real sockets and files.
+// Runs the largest round that the limits allow on the built server, with real sockets and files:
+// 1,000 laboratories, and samples of 40 trays of 1,000 seeds.
 import exec
 import json { Json }
 import settings
+import time
 import web
 
+const lab_count = 1_000
+
 data Login is Json { name: Text, password: Text }
+data Joining is Json { invitation: Text, password: Text }
 data Session is Json { token: Text }
-data Registered is Json { id: Text, invitation: Text }
+data Registered is Json { id: Text, name: Text, invitation: Text }
+data Tray is Json { normal: Int, abnormal: Int, ungerminated: Int }
 
 // Starts the server, and waits until it says that it's ready.
 fn start() -> exec.Child {
@@ -26,20 +32,90 @@ fn start() -> exec.Child {
   server
 }
 
-fn main() {
-  url = settings.url("URL") else panic("URL isn't set")
-  var api = web.Client { site: web.site(url) }, server = start()
-  login = Login { name: "coordinator", password: "coordinator password" }
-  token = api.post_json<Session>("/login", json.encode(login)).token
-  api.auth = web.bearer_from_secret(copy token, url)
-  first = api.post_json<Registered>("/labs", `{"name":"north"}`)
+fn stranger() -> web.Client {
+  web.Client { site: web.site(settings.url("URL") else panic("URL isn't set")) }
+}
 
-  // The laboratory is really on the disk.
-  _ = exec.stop(server, :kill, 0s)
-  server = start()
-  if api.post_json<Registered>("/labs", `{"name":"north"}`).id != first.id {
-    panic("the laboratory is lost")
+fn log_in(name: Str) -> web.Client {
+  url = settings.url("URL") else panic("URL isn't set")
+  session = stranger().post_json<Session>("/login", json.encode(Login {
+    name,
+    password: "{name} password",
+  }))
+
+  web.Client { ..stranger(), auth: web.bearer_from_secret(copy session.token, url) }
+}
+
+fn put(client: web.Client, path: Url, body: Str) {
+  _ = client.request(path, web.Request { method: "PUT", body: :bytes("application/json", body) })
+}
+
+fn open_round(coordinator: web.Client, labs: [Registered]) -> Text {
+  round = json.object()
+    .put("title", "The largest round")
+    .put("due", time.format(Clock.now() + 24h))
+    .object("sowing", json.object().put("trays", 40).put("seeds_per_tray", 1_000))
+    .object("lots", json.object().put("a", "wheat").put("b", "barley"))
+    .put("labs", labs.map(lab => copy lab.id))
+    .finish()
+  coordinator.post("/rounds", :bytes("application/json", round)).json().at("id").text()
+}
+
+fn join_and_report(lab: Registered, round: Str, normal: Int) {
+  joining = json.encode(Joining { invitation: lab.invitation, password: "{lab.name} password" })
+  _ = stranger().post("/join", :bytes("application/json", joining))
+  client = log_in(lab.name)
+  trays = List.filled(40, Tray { normal, abnormal: 10, ungerminated: 990 - normal })
+  for sample in client.get("/rounds/{round}/samples").json().at("samples").items() {
+    put(
+      client,
+      "/rounds/{round}/samples/{sample.at("code").text()}",
+      json.object().put("trays", trays).finish(),
+    )
+  }
+}
+
+fn check(holds: Bool, what: Literal) {
+  if not holds { panic("it isn't so that {what}") }
+}
+
+fn main() {
+  var server = start()
+  coordinator = log_in("coordinator")
+  labs = List.filled_by(lab_count, at => {
+    coordinator.post_json<Registered>("/labs", json.object().put("name", "lab{at}").finish())
+  })
+
+  round = open_round(coordinator, labs)
+  for at, lab in labs {
+    join_and_report(lab, round, if at == 0 { 950 } else { 900 })
   }
 
-  if exec.stop(server, :term, 10s) is not :exited(0) { panic("the server didn't stop cleanly") }
+  entries = coordinator.get("/rounds/{round}/entries").json()
+  check(entries.at("entries").items().count() == lab_count, "every laboratory has an entry")
+  for lot in ["a", "b"] {
+    put(coordinator, "/rounds/{round}/lots/{lot}/uniformity", `{"passed":true}`)
+  }
+
+  began = Clock.monotonic()
+  _ = coordinator.post("/rounds/{round}/close", :empty)
+  Console.print("Closing took {Clock.monotonic() - began}.")
+
+  // It's all really on the disk.
+  _ = exec.stop(server, :kill, 0s)
+  server = start()
+  results = coordinator.get("/rounds/{round}/results").json()
+  check(results.at("labs").items().count() == lab_count, "every laboratory has an outcome")
+  check(
+    results.at("lots").at("a").at("consensus").at("median").float() == 36_000.0,
+    "the median is 900 a tray",
+  )
+  past = coordinator.get("/labs/{labs[0].id}/history").json()
+  latest = past.at("items").item(0)
+  check(
+    latest.at("outcome").at("diagnosis").at("pattern").text() == "reads_high",
+    "the first reads high",
+  )
+  check(latest.at("standing").at("status").text() == "warned", "the first is warned")
+  check(exec.stop(server, :term, 10s) is :exited(0), "the server stops cleanly")
 }
