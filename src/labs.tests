@@ -1,5 +1,5 @@
 import tasks
-import server/scenarios { TestClient }
+import server/scenarios { day, move_clock, TestClient }
 import ./main
 import ./scenes {
   add_labs, check_lot, close_round, coordinator_settings, five_in_a_round, ids, join, refusal,
@@ -128,5 +128,16 @@ test "a report that races with a new invitation isn't left for whoever holds it"
     )
 
     expect (reported, invited) is (200, 409) | (401 | 403, 201)
+  })
+}
+
+test "the fifth laboratory can't escape a poor round by leaving too few reports to score" {
+  with_server(() => {
+    (coordinator, labs, round) = five_in_a_round()
+    report_all(coordinator, round, labs, [(10, 10), (89, 68), (90, 70), (91, 72)])
+    pass_lots(coordinator, round)
+    move_clock(day * 14)
+    expect close_round(coordinator, round).status() == 204
+    expect status(labs[0]) == "clear" and status(labs[4]) == "warned"
   })
 }

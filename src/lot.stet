@@ -10,7 +10,7 @@ pub type Label = Text
 
 pub type Uniformity = unchecked | passed | failed
 
-// A lot counts only if it has a consensus, which it's given at closing.
+// A lot is given its consensus at closing, if it passed its check and has enough reports.
 pub data Lot is Json {
   name: Label,
   uniformity: Uniformity = :unchecked,
@@ -22,6 +22,7 @@ pub fn Lot.settled(self, counts: [Seeds], sown: Seeds) -> Lot {
   require sown > 0, every count in counts { count <= sown }
   claim result.name == @name and result.uniformity == @uniformity
   claim (result.consensus is not none) == (@uniformity is :passed and counts.size >= 5)
+  claim if @uniformity is :passed { result.consensus == consensus.find(counts, sown) }
 
   Lot {
     ..self,
@@ -32,12 +33,15 @@ pub fn Lot.settled(self, counts: [Seeds], sown: Seeds) -> Lot {
 // `normal` is none if the laboratory didn't report.
 pub fn Lot.mark(self, normal: Seeds?, is_excused: Bool) -> Mark {
   claim if @uniformity is :failed { result is :not_counted }
-  claim (result is :missing) == (@consensus is not none and normal is none and not is_excused)
+  claim (result is :missing) == (@uniformity is :passed and normal is none and not is_excused)
   claim if @consensus is some(found) and normal is some(count) {
     result.score() == found.score(count)
   }
 
-  found = @consensus else return :not_counted
+  if @uniformity is not :passed { return :not_counted }
+
+  // This doesn't depend on a consensus, or a laboratory could escape by leaving too few reports.
   count = normal else return if is_excused { :excused } else { :missing }
+  found = @consensus else return :not_counted
   :scored(found.score(count))
 }

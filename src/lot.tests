@@ -13,7 +13,14 @@ test "an excuse doesn't wipe out a count that was reported" {
   expect checked(:passed).settled(counts, 100).mark(80, true) == :scored(-3.13)
 }
 
-test "a lot that failed, or has too few reports, doesn't count" (normal: Seeds?, is_excused: Bool) {
+test "a lot that failed doesn't count" (normal: Seeds?, is_excused: Bool) {
   expect checked(:failed).settled(counts, 100).mark(normal, is_excused) == :not_counted
-  expect checked(:passed).settled(counts[..4], 100).mark(normal, is_excused) == :not_counted
+}
+
+test "with too few reports nobody is scored, but whoever kept quiet is still missing" (
+  normal: Seeds,
+) {
+  lot = checked(:passed).settled(counts[..4], 100)
+  expect lot.mark(normal, false) == :not_counted
+  expect lot.mark(none, false) == :missing and lot.mark(none, true) == :excused
 }
