@@ -1,12 +1,13 @@
 // Runs the largest round that the limits allow on the built server, with real sockets and files:
-// 1,000 laboratories, and samples of 40 trays of 1,000 seeds.
+// 1,000 laboratories, and samples of 40 trays of 1,000 seeds. Hashing a password is slow, so only
+// some of them join and report here, and the rest are excused. In slow/all_report.stet they all do.
 import exec
 import json { Json }
 import settings
 import time
 import web
 
-const lab_count = 1_000
+pub const lab_count = 1_000
 
 data Login is Json { name: Text, password: Text }
 data Joining is Json { invitation: Text, password: Text }
@@ -79,7 +80,9 @@ fn check(holds: Bool, what: Literal) {
   if not holds { panic("it isn't so that {what}") }
 }
 
-fn main() {
+fn main() { play(20) }
+
+pub fn play(reporting: Int) {
   var server = start()
   coordinator = log_in("coordinator")
   labs = List.filled_by(lab_count, at => {
@@ -88,7 +91,11 @@ fn main() {
 
   round = open_round(coordinator, labs)
   for at, lab in labs {
-    join_and_report(lab, round, if at == 0 { 950 } else { 900 })
+    if at < reporting {
+      join_and_report(lab, round, if at == 0 { 950 } else { 900 })
+    } else {
+      put(coordinator, "/rounds/{round}/entries/{lab.id}/excused", `{"is_excused":true}`)
+    }
   }
 
   entries = coordinator.get("/rounds/{round}/entries").json()
