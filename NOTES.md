@@ -24,3 +24,24 @@ SPEC.md leaves these open. Each says what the service does until the owner decid
 5. A few wild results can't drag the consensus away from what most of us found.
 6. One poor round never puts me on probation, and repeated poor rounds always do.
 7. A report that was accepted isn't lost, and a closed round never changes.
+
+## Other rules
+- A round has 5 to 1,000 laboratories, and a sample has up to 40 trays of up to 1,000 seeds. Its
+  laboratories, deadline and sowing are fixed when it opens.
+- A lot is issued in one round only. Names that differ only in case or outer spaces are the same lot.
+- A lot that passed can be failed until closing. A failure can't be taken back.
+- Until closing, a laboratory isn't told the lots' names or verdicts, or which sample is from which.
+- A laboratory can replace a report until the deadline, or until closing if that comes first.
+- A round doesn't close by itself. The coordinator can close it early once nobody owes a report, and
+  none is owed on a failed lot or by an excused laboratory. So failing both lots abandons a round.
+- An excuse covers only what wasn't reported. Whatever was reported is still scored.
+- A lot with fewer than five reports gives no scores, but a missing report on it still counts.
+- A round in which neither sample counts is `ungraded`, and leaves a standing as it was. If just one
+  counts, it gives the grade, and there's no pattern.
+- Rounds count toward a standing in the order that they close. Probation is only a status: the
+  laboratory still takes part, and its counts still go into the consensus.
+- A failed lot's counts are published with the rest, unscored.
+- Figures are cut to two decimal places, toward zero, and the limits apply to the figures shown.
+- An invitation works once, for a week. Registering the same name again replaces an unused one.
+- Whoever holds an invitation can act as that laboratory, so the coordinator is trusted to hand it
+  over. Inviting a laboratory again is refused while it has a report in an open round.

@@ -1,4 +1,120 @@
 # Seed Laboratory Ring Test
 
-An HTTP service that compares laboratories' sealed results on matching seed samples. SPEC.md says
-what it's for, and NOTES.md has its rules.
+An HTTP service that compares laboratories' sealed results on matching seed samples. A coordinator
+opens a round on two seed lots, and each laboratory gets a coded sample of each and reports its
+counts in private. Closing the round scores everyone against a consensus, says who is biased and who
+is erratic, and moves each laboratory's standing. NOTES.md has the rules and the open questions.
+
+## Running it
+
+    stet build
+    COORDINATOR_NAME=coordinator COORDINATOR_PASSWORD='a long secret' tmp/main
+
+It listens on `HOST` and `PORT` (127.0.0.1:8080), and keeps its data in the folder `DATA` (data/).
+The coordinator's account is made at the first start. If it's called by a host name, list that in
+`HOSTS`.
+
+This plays a whole round, with curl and jq:
+
+```sh
+call() {  # token, method, path and body
+  curl -s -X "$2" "127.0.0.1:8080$3" ${1:+-H "Authorization: Bearer $1"} ${4:+--json "$4"}
+}
+log_in() { call "" POST /login "{\"name\":\"$1\",\"password\":\"$2\"}" | jq -r .token; }
+boss=$(log_in coordinator 'a long secret')
+
+# The coordinator invites five laboratories, and each chooses a password.
+for lab in north south east west central; do
+  call $boss POST /labs "{\"name\":\"$lab\"}" | jq '{invitation, password: "\(.name) secret"}' >join.json
+  call "" POST /join @join.json
+done
+rm join.json
+
+round=/rounds/$(call $boss POST /rounds "$(call $boss GET /labs | jq '{
+  title: "Spring", due: (now + 14 * 86400 | todate), sowing: {trays: 1, seeds_per_tray: 100},
+  lots: {a: "Wheat 27-1", b: "Wheat 27-2"}, labs: [.items[].id]}')" | jq -r .id)
+
+# Each reports on its two samples. Central finds too few normal seedlings in both.
+for found in north:91 south:88 east:90 west:92 central:74; do
+  lab=${found%:*} normal=${found#*:}
+  token=$(log_in $lab "$lab secret")
+  for code in $(call $token GET $round/samples | jq -r '.samples[].code'); do
+    call $token PUT $round/samples/$code \
+      "{\"trays\":[{\"normal\":$normal,\"abnormal\":3,\"ungerminated\":$((97 - normal))}]}" >/dev/null
+  done
+done
+
+for lot in a b; do call $boss PUT $round/lots/$lot/uniformity '{"passed":true}' >/dev/null; done
+call $boss POST $round/close
+call $token GET $round/results | jq '.your_code as $mine | .labs[] | select(.code == $mine)'
+```
+
+Central's outcome has `"grade": "poor"` and `"pattern": "reads_low"`, with a `z` of -5.01 on each
+sample.
+
+## Routes
+
+Bodies are JSON, and a refusal is `{"error": code, "message": text}`. Send the token from `/login`
+as a bearer token. A write can have an `Idempotency-Key`. A paged list takes `?limit=` and `?from=`,
+which is the last page's `next`.
+
+| Route | Who | What |
+|-|-|-|
+| `POST /join` | Anyone | Accepts an invitation: `{invitation, password}` |
+| `POST /login` | Anyone | Takes `{name, password}`, and gives `token` and `id` |
+| `POST /logout`, `PUT /password` | Both | The second takes `{old_password, new_password}` |
+| `POST /labs` | Coordinator | Registers `{name}`, and gives `id` and an `invitation` to hand over |
+| `POST /labs/:id/invitation` | Coordinator | Invites it again, if it has lost its password |
+| `GET /labs` | Coordinator | Every laboratory and its standing, paged |
+| `GET /labs/:id` | Both | Its standing |
+| `GET /labs/:id/history` | Both | Its outcome and standing in each closed round, paged |
+| `POST /rounds` | Coordinator | Opens `{title, due, sowing, lots: {a, b}, labs}`. `sowing` defaults to 4 trays of 100 |
+| `GET /rounds`, `GET /rounds/:id` | Both | The rounds, paged, or one of them |
+| `GET /rounds/:id/entries` | Coordinator | Whose codes are whose, which lot goes in each packet, and who has reported |
+| `PUT /rounds/:id/entries/:lab/excused` | Coordinator | `{is_excused}`, as when a parcel is lost |
+| `PUT /rounds/:id/lots/:lot/uniformity` | Coordinator | `{passed}`, for lot `a` or `b` |
+| `GET /rounds/:id/samples` | Laboratory | Its codes and its own reports |
+| `PUT /rounds/:id/samples/:code` | Laboratory | Reports `{trays: [{normal, abnormal, ungerminated}]}` |
+| `POST /rounds/:id/close` | Coordinator | Unseals and scores the round |
+| `GET /rounds/:id/results` | Both | Each lot's consensus, and every laboratory's outcome by code |
+| `GET /healthz` | Anyone | Whether it's up |
+
+A laboratory gets 404 for another laboratory, and for a round that it isn't in.
+
+## How it scores
+
+- **Consensus.** A lot's `median` is that of the laboratories' counts of normal seedlings. Its
+  `spread` is 1.4826 times their median deviation, but never less than the error that comes from
+  sampling the seeds, √(n·p·(1 − p)) with p = (median + 2) / (n + 4) for n seeds sown. It takes five reports.
+- **Score.** `z` is (count − median) / spread. Up to 2 either way is `satisfactory`, 3 or more is
+  `poor`, and in between is `questionable`. A round's `grade` is that of the worse sample.
+- **Pattern.** With both scores within 2, a laboratory is `on_target`. It `reads_high` or `reads_low`
+  if both are on the same side, and the nearer is past 2 or at least half of the farther. Otherwise
+  it's `erratic`. `bias` is the mean of the two scores, and `scatter` is half of the gap.
+- **Standing.** A poor round takes a laboratory from `clear` to `warned`, and another to `probation`.
+  Two graded rounds in a row that aren't poor clear either.
+
+## What's proved, and what isn't
+
+Proved for every route, taking the store and sign-in on trust:
+- A report is saved only by its own laboratory, before the deadline and before closing, and is never
+  removed. It has the right number of trays, and each adds up to the seeds sown.
+- A lot that has failed its check stays failed, and no sample of it is scored or marked as missing.
+- Outcomes are saved only at closing, and after that the round, its entries and its outcomes never
+  change.
+
+Proved of the functions that do the scoring. That closing gives them the right counts, and that the
+replies show their answers, is only tested:
+- If more than half of the counts lie in some range, so does the median, whatever the rest are.
+- A score is the distance from the median in spreads, rounded toward zero. The spread is only tested.
+- A round is poor exactly when a sample scores 3 or more either way, or is marked as missing. If one
+  lot doesn't count, the grade is the other's alone.
+- Two scores past 2 on the same side are always called a bias, and two on opposite sides never are.
+- One poor round never means probation, two in three always do, and it takes two passes to clear.
+
+Checked as it runs: a report is unsealed for scoring only once its round is closed, no code is issued
+twice, only a coordinator changes a round, and a standing moves only by that laboratory's own grade.
+
+Only tested: that no reply gives away a sealed count or whose a code is, that valid requests are
+accepted, and that reports and closings survive crashes, disk faults and races. test/run.stet and
+slow/all_report.stet run the largest round on the built server.
