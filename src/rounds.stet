@@ -83,6 +83,10 @@ fn check_labs(state: State, labs: [Text]) {
 
 // Issues a laboratory codes that nobody has had before.
 fn enter(edit state: State, round_id: Str, lab: Str) {
+  // They're saved just as they were drawn, so they say nothing about the laboratory.
+  claim last codes.draw() returned drawn
+    and state.entries.row((round_id, lab)) == Private(lab, Entry { codes: drawn })
+
   loop {
     entry = Private(lab, Entry { codes: codes.draw() })
     if not state.entries.has_conflict((round_id, lab), entry) {
