@@ -1,0 +1,148 @@
+import json
+import random { Rng }
+import server/scenarios { day, move_clock, TestClient }
+import ./main
+import ./model { Counts, ModelRound, Part }
+import ./scenes {
+  add_labs, check_lot, close_round, coordinator_settings, excuse, five_in_a_round, ids, log_in,
+  new_round, open_round, pass_lots, report_all, TestLab,
+}
+
+with scenarios
+
+fn with_server(scene: fn()) {
+  scenarios.run(main.main, settings: coordinator_settings, scene)
+}
+
+test "a laboratory that reported and was excused too is scored, and is in the consensus" {
+  with_server(() => {
+    coordinator = log_in("coordinator")
+    labs = add_labs(coordinator, 6)
+    round = open_round(coordinator, "Spring", ids(labs))
+    report_all(coordinator, round, labs, [
+      (60, 70),
+      (88, 71),
+      (89, 68),
+      (90, 70),
+      (91, 72),
+      (92, none),
+    ])
+    for at in [0, 5] { expect excuse(coordinator, round, labs[at]).status() == 200 }
+    pass_lots(coordinator, round)
+    expect close_round(coordinator, round).status() == 204
+
+    // Without the excused, neither lot would have enough reports for a consensus.
+    results = coordinator.get("{round}/results")
+    expect results.json_at("lots.a.consensus.median") == "89.50"
+    expect results.json_at("lots.b.consensus.median") == "70.00"
+    expect coordinator.get("/labs/{labs[0].id}/history").text_at("items.0.outcome.grade") == "poor"
+  })
+}
+
+const lots = ["a", "b"]
+
+// Three trays of 50 seeds. Most laboratories find about 40 normal seedlings in each, plus their
+// bias, and a few find anything at all.
+fn draw_trays(edit rng: Rng, bias: Int) -> List<Counts> {
+  is_wild = rng.below(8) == 0
+  List.filled_by(3, _ => {
+    normal = if is_wild { rng.below(51) } else { 38 + rng.below(5) + bias }
+    abnormal = rng.below(51 - normal)
+    Counts { normal, abnormal, ungerminated: 50 - normal - abnormal }
+  })
+}
+
+// Has a laboratory report on each sample once, twice or not at all, and perhaps be excused.
+fn take_part(edit rng: Rng, coordinator: TestClient, round: Str, at: Int, lab: TestLab) -> Part {
+  entries = coordinator.get("{round}/entries")
+  bias = [0, 0, 0, 0, 4, -4, 7, -7][rng.below(8)]
+  var part = Part { is_excused: false, trays: [none, none] }
+  for side, lot in lots {
+    path = "{round}/samples/{entries.text_at("entries.{at}.samples.{lot}.code")}"
+    for _ in 0..[0, 1, 1, 1, 1, 1, 2][rng.below(7)] {
+      trays = draw_trays(edit rng, bias)
+      expect lab.client.put(path, json.object().put("trays", trays).finish()).status() == 200
+      part.trays[side] = trays
+    }
+  }
+
+  while rng.below(3) == 0 {
+    part.is_excused = not part.is_excused
+    expect excuse(coordinator, round, lab, part.is_excused).status() == 200
+  }
+
+  part
+}
+
+// A round that's ready to close, once it's overdue. `members` are places in the list of
+// laboratories.
+data Played { path: Text, members: List<Int>, round: ModelRound }
+
+fn play(edit rng: Rng, coordinator: TestClient, labs: [TestLab], title: Str) -> Played {
+  var members = List.filled_by(labs.size, at => at)
+  rng.shuffle(edit members)
+  members.truncate(5 + rng.below(labs.size - 4))
+  request = new_round(title, members.map(member => copy labs[member].id))
+    .replace(`"trays":1,"seeds_per_tray":100`, `"trays":3,"seeds_per_tray":50`)
+  path = "/rounds/" + coordinator.post("/rounds", request).text_at("id")
+
+  members.sort()  // The entries are listed by name.
+  parts = List.filled_by(
+    members.size,
+    at => take_part(edit rng, coordinator, path, at, labs[members[at]]),
+  )
+  passed = [rng.below(5) > 0, rng.below(5) > 0]
+  for side, lot in lots {
+    expect check_lot(coordinator, path, lot, passed[side]).status() == 200
+  }
+
+  Played { path, members, round: ModelRound { sown: 150, passed, parts } }
+}
+
+test "what's published, and every history, agrees with a plain model" (seed: u64) {
+  set_time_limit(120s)
+  with_server(() => {
+    var rng = random.new(seed)
+    coordinator = log_in("coordinator")
+    labs = add_labs(coordinator, 8)
+    var rounds = List.filled_by(4, number => play(edit rng, coordinator, labs, "Round {number}"))
+    move_clock(day * 14)
+
+    // They close in any order.
+    rng.shuffle(edit rounds)
+    var grades = List.filled(labs.size, List<Text>())
+    for Played { path, members, round } in rounds {
+      expect close_round(coordinator, path).status() == 204
+      results = labs[members[0]].client.get("{path}/results")
+      expect results.int_at("seeds_sown") == 150 and results.int_at("labs.size") == members.size
+      for side, lot in lots {
+        published = json.parse(results.json_at("lots.{lot}"))
+        expect (published.root().get("consensus").map(found => found.json()) else "null")
+          == model.consensus_json(round, side)
+      }
+
+      entries = coordinator.get("{path}/entries")
+      codes = List.filled_by(members.size, at => entries.text_at("entries.{at}.lab_code"))
+      for at, member in members {
+        lab = labs[member]
+        expected = model.outcome(round, round.parts[at], codes[at])
+        expect results.json_at("labs.{codes.count(code => code < codes[at])}")
+          == json.encode(expected)
+        expect lab.client.get("{path}/results").text_at("your_code") == codes[at]
+
+        grades[member].push(expected.grade)
+        past = lab.client.get("/labs/{lab.id}/history")
+        expect past.int_at("items.size") == grades[member].size
+        expect "/rounds/" + past.text_at("items.0.round") == path
+        expect past.json_at("items.0.outcome") == json.encode(expected)
+        expect past.json_at("items.0.standing") == model.standing_json(grades[member])
+      }
+
+      // This takes in the laboratories that weren't in the round.
+      for member, lab in labs {
+        expect lab.client.get("/labs/{lab.id}").json_at("standing")
+          == model.standing_json(grades[member])
+      }
+    }
+  })
+}
