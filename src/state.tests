@@ -1,26 +1,32 @@
 // These tests break each rule in `State.rules` on purpose. The routes never do, so nothing else
-// would notice if a rule were weakened or removed.
+// would notice if a rule were weakened or removed. Each names the rule that has to refuse it, or
+// else another rule could hide the loss.
 import ./lot { Lot, Uniformity }
 import ./pair { Pair }
 import ./trays { InTray, Sowing }
 
-// Returns whether the rules let `user_id` make this edit.
-fn is_allowed(before: State, user_id: Str, make_edit: fn(edit State)) -> Bool {
+// Returns the name of the first rule that `user_id` would break by this edit, or none.
+fn broken_by(user_id: Str, before: State, make_edit: fn(edit State)) -> Text? {
   role = if user_id == "coordinator" { coordinator_role } else { 0 }
   var after = copy before, tx = saved_state.fake_tx(user_id, Moment.epoch(), role: role)
   make_edit(edit after)
   saved_state.run_rules(before, after, edit tx)
-  tx.broken_rule is none
+  tx.broken_rule.map(broken => "{broken.text()}")
+}
+
+fn broken(before: State, make_edit: fn(edit State)) -> Text? {
+  broken_by("coordinator", before, make_edit)
 }
 
 fn State.add_lab(edit self, id: Str) { @labs.put(id, Private(id, Lab { name: id })) }
 
 test "only a coordinator registers a laboratory, and none is removed" {
+  rule = "only a coordinator registers a laboratory, and none is removed"
   var before = State {}
   before.add_lab("north")
-  expect is_allowed(before, "coordinator", state => state.add_lab("south"))
-  expect not is_allowed(before, "north", state => state.add_lab("south"))
-  expect not is_allowed(before, "coordinator", state => state.labs.remove("north"))
+  expect broken(before, state => state.add_lab("south")) is none
+  expect broken_by("north", before, state => state.add_lab("south")) == rule
+  expect broken(before, state => state.labs.remove("north")) == rule
 }
 
 fn entry(lab: Str, code: Str) -> Private<Entry> {
@@ -42,33 +48,34 @@ fn State.change_round(edit self, change: fn(edit Round)) { expect @rounds.update
 
 test "only a coordinator changes a round or its entries" {
   who = each("coordinator", "north")
-  expect is_allowed(with_round(), who, state => state.change_round(round => round.title = "Fall"))
-    == (who == "coordinator")
-  expect is_allowed(
-    with_round(),
-    who,
-    state => state.entries.put(("spring", "south"), entry("south", "R2")),
-  ) == (who == "coordinator")
-}
+  rule: Text? = if who == "north" {
+    "only a coordinator changes a round or its entries"
+  } else {
+    none
+  }
 
-fn coordinator_may(before: State, make_edit: fn(edit State)) -> Bool {
-  is_allowed(before, "coordinator", make_edit)
+  expect broken_by(who, with_round(), state => state.change_round(round => round.title = "Fall"))
+    == rule
+  expect broken_by(
+    who,
+    with_round(),
+    state => state.entries.put(("spring", "south"), entry("south", "R2")),
+  ) == rule
 }
 
 test "a round keeps its deadline and its sowing" {
-  expect not coordinator_may(with_round(), state => state.change_round(round => round.due += 1s))
-  expect not coordinator_may(
-    with_round(),
-    state => state.change_round(round => round.sowing.trays = 2),
-  )
-  expect not coordinator_may(with_round(), state => state.rounds.remove("spring"))
+  rule = "a round keeps its deadline and its sowing"
+  expect broken(with_round(), state => state.change_round(round => round.due += 1s)) == rule
+  expect broken(with_round(), state => state.change_round(round => round.sowing.trays = 2)) == rule
+  expect broken(with_round(), state => state.rounds.remove("spring")) == rule
 }
 
 test "an entry keeps its laboratory and its codes" {
+  rule = "an entry keeps its laboratory and its codes"
   key = ("spring", "north")
-  expect not coordinator_may(with_round(), state => state.entries.put(key, entry("north", "R2")))
-  expect not coordinator_may(with_round(), state => state.entries.put(key, entry("south", "R1")))
-  expect not coordinator_may(with_round(), state => state.entries.remove(key))
+  expect broken(with_round(), state => state.entries.put(key, entry("north", "R2"))) == rule
+  expect broken(with_round(), state => state.entries.put(key, entry("south", "R1"))) == rule
+  expect broken(with_round(), state => state.entries.remove(key)) == rule
 }
 
 test "no code is issued twice" {
@@ -82,16 +89,14 @@ fn State.report(edit self, lab: Str, normal: InTray) {
 }
 
 test "only its own laboratory changes a report, and none is removed" {
+  rule = "only its own laboratory changes a report, and none is removed"
   var before = with_round()
-  expect is_allowed(before, "north", state => state.report("north", 90))
-  expect not is_allowed(before, each("south", "coordinator"), state => state.report("north", 90))
-  expect not is_allowed(before, "south", state => state.report("south", 90))
+  expect broken_by("north", before, state => state.report("north", 90)) is none
+  expect broken_by(each("south", "coordinator"), before, state => state.report("north", 90)) == rule
+  expect broken_by("south", before, state => state.report("south", 90)) == rule
   before.report("north", 90)
-  expect not is_allowed(
-    before,
-    "north",
-    state => state.reports.remove(report_key("spring", "north", :a)),
-  )
+  key = report_key("spring", "north", :a)
+  expect broken_by("north", before, state => state.reports.remove(key)) == rule
 }
 
 test "no report changes after the deadline or closing" {
@@ -103,21 +108,23 @@ test "no report changes after the deadline or closing" {
     round.closed_at = Moment.epoch()
   })
 
-  expect not is_allowed(before, "north", state => state.report("north", 90))
+  expect broken_by("north", before, state => state.report("north", 90))
+    == "no report changes after the deadline or closing"
 }
 
 test "every tray adds up to the seeds sown" {
-  expect not is_allowed(with_round(), "north", state => state.report("north", each(89, 91)))
+  expect broken_by("north", with_round(), state => state.report("north", each(89, 91)))
+    == "every tray adds up to the seeds sown"
 }
 
 test "a lot that has failed stays failed" {
   var before = with_round()
   side = each(Side.all)
   before.change_round(round => round.lots.at(side).uniformity = :failed)
-  expect not coordinator_may(
+  expect broken(
     before,
     state => state.change_round(round => round.lots.at(side).uniformity = :passed),
-  )
+  ) == "a lot that has failed stays failed"
 }
 
 fn State.close(edit self) { @change_round(round => round.closed_at = Moment.epoch()) }
@@ -129,20 +136,19 @@ fn State.mark(edit self, marks: Pair<Mark>) {
 const neither = Pair<Mark> { a: :not_counted, b: :not_counted }
 
 test "outcomes appear at closing, and a closed round never changes" {
+  rule = "outcomes appear at closing, and a closed round never changes"
   var before = with_round()
-  expect coordinator_may(before, state => {
+  expect broken(before, state => {
     state.close()
     state.mark(neither)
-  })
+  }) is none
 
-  expect not coordinator_may(before, state => state.mark(neither))
+  expect broken(before, state => state.mark(neither)) == rule
   before.close()
-  expect not coordinator_may(before, state => state.mark(neither))
-  expect not coordinator_may(before, state => state.change_round(round => round.closed_at = none))
-  expect not coordinator_may(
-    before,
-    state => state.entries.put(("spring", "south"), entry("south", "R2")),
-  )
+  expect broken(before, state => state.mark(neither)) == rule
+  expect broken(before, state => state.change_round(round => round.closed_at = none)) == rule
+  expect broken(before, state => state.entries.put(("spring", "south"), entry("south", "R2")))
+    == rule
 }
 
 test "only a lot that passed its check counts" {
@@ -150,10 +156,11 @@ test "only a lot that passed its check counts" {
   (side, uniformity) = (each(Side.all), each(Uniformity.all))
   before.change_round(round => round.lots.at(side).uniformity = uniformity)
   marks.at(side) = :missing
-  expect coordinator_may(before, state => {
+  rule: Text? = if uniformity is :passed { none } else { "only a lot that passed its check counts" }
+  expect broken(before, state => {
     state.close()
     state.mark(marks)
-  }) == (uniformity is :passed)
+  }) == rule
 }
 
 fn State.add_step(edit self, lab: Str, standing: Standing) {
@@ -161,21 +168,22 @@ fn State.add_step(edit self, lab: Str, standing: Standing) {
 }
 
 test "a standing moves only at closing, by the laboratory's own grade" {
+  rule = "a standing moves only at closing, by the laboratory's own grade"
   var before = with_round()
   before.change_round(round => round.lots.a.uniformity = :passed)
   poor = Pair<Mark> { a: :missing, b: :not_counted }
   warned = Standing {}.after(:poor)
   (lab, standing) = (each("north", "south"), each(Standing {}, warned, warned.after(:poor)))
-  is_kept = coordinator_may(before, state => {
+  refused = broken(before, state => {
     state.close()
     state.mark(poor)
     state.add_step(lab, standing)
   })
 
-  expect is_kept == (lab == "north" and standing == warned)
+  expect refused == if lab == "north" and standing == warned { none } else { some(rule) }
   before.close()
   before.mark(poor)
-  expect not coordinator_may(before, state => state.add_step("north", warned))
+  expect broken(before, state => state.add_step("north", warned)) == rule
   before.add_step("north", warned)
-  expect not coordinator_may(before, state => state.history.remove(("north", 1)))
+  expect broken(before, state => state.history.remove(("north", 1))) == rule
 }
