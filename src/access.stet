@@ -26,22 +26,24 @@ pub fn writer_for(tx: Tx) -> Viewer {
 }
 
 // Apart from its reports, a laboratory's rows are open to itself and to the coordinator.
-fn Viewer.read<T: Copy>(self, stored: Private<T>) -> T? {
-  claim (result is not none) == (@is_coordinator or @id == stored.owner)
+fn Viewer.read<T: Copy>(self, lab: Str, stored: Private<T>) -> T? {
+  claim (result is not none) == (stored.owner == lab and (@is_coordinator or @id == lab))
 
-  stored.read(private_rows.read_as(if @is_coordinator { stored.owner } else { @id }))
+  if @is_coordinator or @id == lab { stored.read(private_rows.read_as(lab)) } else { none }
 }
 
 // Another laboratory's row gets 404, as if it didn't exist.
 pub fn Viewer.lab(self, state: State, lab: Str) -> Lab {
-  error.found(@read(error.found(state.labs.get(lab))))
+  error.found(@read(lab, error.found(state.labs.get(lab))))
 }
 
-pub fn Viewer.step(self, stored: Private<Step>) -> Step { error.found(@read(stored)) }
+pub fn Viewer.step(self, lab: Str, stored: Private<Step>) -> Step {
+  error.found(@read(lab, stored))
+}
 
 pub fn Viewer.standing(self, state: State, lab: Str) -> Standing {
   stored = state.history.get((lab, state.history.count_under(lab))) else return Standing {}
-  @step(stored).standing
+  @step(lab, stored).standing
 }
 
 // To a laboratory, a round that it isn't in doesn't exist.
@@ -58,7 +60,7 @@ pub fn Viewer.read_lots(self, round: Round) -> Pair<Lot>? {
 }
 
 pub fn Viewer.entry(self, state: State, round_id: Str, lab: Str) -> Entry {
-  error.found(@read(error.found(state.entries.get((round_id, lab)))))
+  error.found(@read(lab, error.found(state.entries.get((round_id, lab)))))
 }
 
 // While its round is open, this is the only way to a report, and it's no use to a coordinator.

@@ -64,7 +64,7 @@ fn history(caller: SignedIn<Text>, request: Request, id: Str, wanted: Wanted) ->
     _ = viewer.lab(state, id)
     Page.of(
       state.history.all().under(id).reversed().page(wanted.from, wanted.limit, (_, stored) => {
-        Step { round_id, code, standing } = viewer.step(stored)
+        Step { round_id, code, standing } = viewer.step(id, stored)
         outcome =
           state.outcomes.get((round_id, code)) else panic("a step is saved with its outcome")
         title = viewer.round(state, round_id).title

@@ -105,22 +105,27 @@ pub State is saved_state.Stored {
       is_coordinator and lab is some(row) and row.owner == id
     })
 
-    tx.guard_rule(
+    kept_labs_are_registered = tx.keeps_rule(
       "only a coordinator registers a laboratory, and none is removed",
       labs_are_registered,
     )
+    proved require kept_labs_are_registered
 
     coordinator_runs_rounds = is_coordinator
       or (rounds.all_changes(before.rounds, (_, _, _) => false)
         and entries.all_changes(before.entries, (_, _, _) => false))
-    tx.guard_rule("only a coordinator changes a round or its entries", coordinator_runs_rounds)
+    kept_coordinator_runs_rounds =
+      tx.keeps_rule("only a coordinator changes a round or its entries", coordinator_runs_rounds)
+    proved require kept_coordinator_runs_rounds
 
     terms_are_fixed = rounds.all_changes(before.rounds, (_, old_round, new_round) => {
       was = old_round else return true
       new_round is some(round) and round.due == was.due and round.sowing == was.sowing
     })
 
-    tx.guard_rule("a round keeps its deadline and its sowing", terms_are_fixed)
+    kept_terms_are_fixed =
+      tx.keeps_rule("a round keeps its deadline and its sowing", terms_are_fixed)
+    proved require kept_terms_are_fixed
 
     failures_are_final = rounds.all_changes(before.rounds, (_, old_round, new_round) => {
       was = old_round else return true
@@ -139,7 +144,9 @@ pub State is saved_state.Stored {
       old_entry is none or old_entry?.read(reader)?.codes == entry.codes
     })
 
-    tx.guard_rule("an entry keeps its laboratory and its codes", codes_are_fixed)
+    kept_codes_are_fixed =
+      tx.keeps_rule("an entry keeps its laboratory and its codes", codes_are_fixed)
+    proved require kept_codes_are_fixed
 
     own_reports = reports.all_changes(before.reports, ((round_id, lab, _), _, report) => {
       lab == tx.user_id and report?.owner == lab and entries.has((round_id, lab))
