@@ -1,9 +1,12 @@
 // The stored data, and the rules that every change to it has to follow.
+part closing_rules
+
 import unicode
 import server/private_rows { Private }
 import server/saved_state { Tx }
 import server/store
 import ./codes { Codes }
+import ./consensus
 import ./grading { Mark }
 import ./pair { Pair, Side }
 import ./round { Round }
@@ -212,5 +215,39 @@ pub State is saved_state.Stored {
       "a standing moves only at closing, by the laboratory's own grade",
       standing_follows_grades,
     )
+
+    every_report_counts = all_closings(before, after, (id, round) => {
+      after.has_consensus_of_all(id, round, :a) and after.has_consensus_of_all(id, round, :b)
+    })
+
+    tx.guard_rule(
+      "a round closes with each lot checked, and every report in its consensus",
+      every_report_counts,
+    )
+
+    one_outcome_each = all_closings(before, after, (id, round) => {
+      members = after.labs_in(id)
+      outcomes.count_under(id) == before.outcomes.count_under(id) + members.size
+        and members.all(lab => after.has_own_outcome(id, round, lab))
+    })
+
+    tx.guard_rule(
+      "closing gives each laboratory one outcome, from its own reports",
+      one_outcome_each,
+    )
+
+    one_step_each = all_closings(before, after, (id, _) => {
+      after.labs_in(id).all(lab => after.has_one_new_step(before, id, lab))
+    })
+
+    tx.guard_rule("closing adds one step to each laboratory's history", one_step_each)
+
+    missing_only_when_due = outcomes.all_changes(before.outcomes, ((id, _), _, new_outcome) => {
+      marks = new_outcome?.marks else return false
+      (marks.a is not :missing and marks.b is not :missing)
+        or (rounds.get(id) is some(round) and tx.now >= round.due)
+    })
+
+    tx.guard_rule("no report is marked as missing before the deadline", missing_only_when_due)
   }
 }

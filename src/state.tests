@@ -1,6 +1,7 @@
 // These tests break each rule in `State.rules` on purpose. The routes never do, so nothing else
 // would notice if a rule were weakened or removed. Each names the rule that has to refuse it, or
 // else another rule could hide the loss.
+import ./closing
 import ./lot { Lot, Uniformity }
 import ./pair { Pair }
 import ./trays { InTray, Sowing }
@@ -127,20 +128,37 @@ test "a lot that has failed stays failed" {
   ) == "a lot that has failed stays failed"
 }
 
+// The same round, now due, with both of its lots failed.
+fn with_due_round() -> State {
+  var state = with_round()
+  state.change_round(round => {
+    round.due = Moment.epoch()
+    for side in Side.all { round.lots.at(side).uniformity = :failed }
+  })
+
+  state
+}
+
 fn State.close(edit self) { @change_round(round => round.closed_at = Moment.epoch()) }
 
 fn State.mark(edit self, marks: Pair<Mark>) {
   @outcomes.put(("spring", "R1"), Outcome { counts: Pair { a: none, b: none }, marks })
 }
 
+fn State.add_step(edit self, lab: Str, standing: Standing) {
+  @history.put((lab, 1), Private(lab, Step { round_id: "spring", code: "R1", standing }))
+}
+
 const neither = Pair<Mark> { a: :not_counted, b: :not_counted }
+const warned = Standing {}.after(:poor)
 
 test "outcomes appear at closing, and a closed round never changes" {
   rule = "outcomes appear at closing, and a closed round never changes"
-  var before = with_round()
+  var before = with_due_round()
   expect broken(before, state => {
     state.close()
     state.mark(neither)
+    state.add_step("north", Standing {})
   }) is none
 
   expect broken(before, state => state.mark(neither)) == rule
@@ -152,7 +170,7 @@ test "outcomes appear at closing, and a closed round never changes" {
 }
 
 test "only a lot that passed its check counts" {
-  var before = with_round(), marks = neither
+  var before = with_due_round(), marks = neither
   (side, uniformity) = (each(Side.all), each(Uniformity.all))
   before.change_round(round => round.lots.at(side).uniformity = uniformity)
   marks.at(side) = :missing
@@ -160,19 +178,15 @@ test "only a lot that passed its check counts" {
   expect broken(before, state => {
     state.close()
     state.mark(marks)
+    state.add_step("north", warned)
   }) == rule
-}
-
-fn State.add_step(edit self, lab: Str, standing: Standing) {
-  @history.put((lab, 1), Private(lab, Step { round_id: "spring", code: "R1", standing }))
 }
 
 test "a standing moves only at closing, by the laboratory's own grade" {
   rule = "a standing moves only at closing, by the laboratory's own grade"
-  var before = with_round()
+  var before = with_due_round()
   before.change_round(round => round.lots.a.uniformity = :passed)
   poor = Pair<Mark> { a: :missing, b: :not_counted }
-  warned = Standing {}.after(:poor)
   (lab, standing) = (each("north", "south"), each(Standing {}, warned, warned.after(:poor)))
   refused = broken(before, state => {
     state.close()
@@ -186,4 +200,104 @@ test "a standing moves only at closing, by the laboratory's own grade" {
   expect broken(before, state => state.add_step("north", warned)) == rule
   before.add_step("north", warned)
   expect broken(before, state => state.history.remove(("north", 1))) == rule
+}
+
+test "no report is marked as missing before the deadline" {
+  var before = with_due_round(), marks = neither
+  side = each(Side.all)
+  before.change_round(round => {
+    round.due += 1ms
+    round.lots.at(side).uniformity = :passed
+  })
+
+  marks.at(side) = :missing
+  expect broken(before, state => {
+    state.close()
+    state.mark(marks)
+    state.add_step("north", warned)
+  }) == "no report is marked as missing before the deadline"
+}
+
+// Closes a round by the real code, and returns the rule that's broken by then spoiling it. Both
+// lots passed. North hasn't reported, and six others have, on `side` alone. The last of them is
+// excused.
+fn broken_at_closing(side: Side, spoil: fn(edit State)) -> Text? {
+  var before = with_due_round()
+  before.change_round(
+    round => for each_side in Side.all { round.lots.at(each_side).uniformity = :passed }
+  )
+  for number in 2..=7 {
+    lab = "lab{number}"
+    codes =
+      entry(lab, "R{number}").read(private_rows.read_as(lab))?.codes else panic("it's its own")
+    before.entries.put(("spring", lab), Private(lab, Entry { codes, is_excused: number == 7 }))
+    trays: List<Tray> = [Tray { normal: 80 + number, abnormal: 10 - number, ungerminated: 10 }]
+    before.reports.put(report_key("spring", lab, side), Private(lab, Report { trays }))
+  }
+
+  tx = saved_state.fake_tx("coordinator", Moment.epoch(), role: coordinator_role)
+  broken(before, state => {
+    closing.close(edit state, tx, "spring")
+    spoil(edit state)
+  })
+}
+
+test "a round closes with each lot checked, and every report in its consensus" {
+  rule = "a round closes with each lot checked, and every report in its consensus"
+  side = each(Side.all)
+  expect broken_at_closing(side, _ => {}) is none
+
+  without_the_excused = consensus.find([82, 83, 84, 85, 86], 100)
+  wrong = each(without_the_excused, none)
+  expect broken_at_closing(
+    side,
+    state => state.change_round(round => round.lots.at(side).consensus = wrong),
+  ) == rule
+
+  var before = with_due_round()
+  before.change_round(round => round.lots.at(side).uniformity = :unchecked)
+  expect broken(before, state => {
+    state.close()
+    state.mark(neither)
+    state.add_step("north", Standing {})
+  }) == rule
+}
+
+fn State.change_outcome(edit self, code: Str, change: fn(edit Outcome)) {
+  expect @outcomes.update(("spring", code), change)
+}
+
+test "closing gives each laboratory one outcome, from its own reports" {
+  rule = "closing gives each laboratory one outcome, from its own reports"
+  side = each(Side.all)
+  swapped = Totals { normal: 82, abnormal: 10, ungerminated: 8 }
+  expect broken_at_closing(
+    side,
+    state => state.change_outcome("R2", own => own.counts.at(side) = swapped),
+  ) == rule
+
+  // This leaves its grade as it was.
+  expect broken_at_closing(
+    side,
+    state => state.change_outcome("R2", own => own.marks.at(side) = :scored(0)),
+  ) == rule
+
+  // These are an outcome that's nobody's, and a laboratory with none.
+  spare = Outcome { counts: Pair { a: none, b: none }, marks: neither }
+  expect broken_at_closing(side, state => state.outcomes.put(("spring", "R9"), spare)) == rule
+  expect broken_at_closing(side, state => {
+    state.outcomes.put(("spring", "R9"), spare)
+    state.outcomes.remove(("spring", "R1"))
+    state.history.remove(("north", 1))
+  }) == rule
+}
+
+test "closing adds one step to each laboratory's history" {
+  rule = "closing adds one step to each laboratory's history"
+  expect broken_at_closing(:a, state => state.history.remove(("north", 1))) == rule
+
+  // One poor round is counted twice.
+  again = Step { round_id: "spring", code: "R1", standing: warned.after(:poor) }
+  expect broken_at_closing(:a, state => state.history.put(("north", 2), Private("north", again)))
+    == rule
 }
