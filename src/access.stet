@@ -78,5 +78,5 @@ pub fn unseal(state: State, round_id: Str, lab: Str, side: Side) -> Report? {
   require state.rounds.get(round_id) is some(round) and round.closed_at is not none
 
   stored = try state.reports.get(report_key(round_id, lab, side))
-  stored.read(private_rows.read_as(lab))
+  stored.read(private_rows.read_as(lab)) else panic("a report is saved under its own laboratory")
 }

@@ -8,10 +8,11 @@ import server/store
 import ./codes { Codes }
 import ./consensus
 import ./grading { Mark }
+import ./lot { Lot }
 import ./pair { Pair, Side }
 import ./round { Round }
 import ./standing { Standing }
-import ./trays { Totals, Tray }
+import ./trays { Seeds, Sowing, Totals, Tray }
 
 // A laboratory's account has role 0.
 pub const coordinator_role = 1
@@ -82,6 +83,9 @@ pub type State {
 pub State is store.Tables
 
 pub fn State.labs_in(self, round_id: Str) -> List<Text> {
+  claim every lab: Text { result.has(lab) == @entries.has((round_id, lab)) }
+  claim result.all_distinct(lab => lab)
+
   @entries.all().under(round_id).keys().map(((_, lab)) => copy lab)
 }
 
@@ -198,49 +202,46 @@ pub State is saved_state.Stored {
       tx.keeps_rule("only a lot that passed its check counts", only_uniform_lots_count)
     proved require kept_only_uniform_lots_count
 
-    standing_follows_grades = history.all_changes(
-      before.history,
-      ((lab, number), old_step, new_step) => {
-        reader = private_rows.read_as(lab)
-        step = new_step?.read(reader) else return false
-        outcome = outcomes.get((step.round_id, step.code)) else return false
-        previous = history.get((lab, number - 1))?.read(reader)?.standing else Standing {}
-        old_step is none
-          and not before.is_closed(step.round_id)
-          and entries.get((step.round_id, lab))?.read(reader)?.codes.lab == step.code
-          and step.standing == previous.after(grading.grade(outcome.marks))
-      },
-    )
-    tx.guard_rule(
+    standing_follows_grades = history.all_changes(before.history, ((lab, number), old_step, _) => {
+      old_step is none and after.step_follows_grade(before, lab, number)
+    })
+
+    kept_standing_follows_grades = tx.keeps_rule(
       "a standing moves only at closing, by the laboratory's own grade",
       standing_follows_grades,
     )
+    proved require kept_standing_follows_grades
 
     every_report_counts = all_closings(before, after, (id, round) => {
-      after.has_consensus_of_all(id, round, :a) and after.has_consensus_of_all(id, round, :b)
+      after.has_consensus_of_all(id, round.sowing, round.lots.a, :a)
+        and after.has_consensus_of_all(id, round.sowing, round.lots.b, :b)
     })
 
-    tx.guard_rule(
+    kept_every_report_counts = tx.keeps_rule(
       "a round closes with each lot checked, and every report in its consensus",
       every_report_counts,
     )
+    proved require kept_every_report_counts
 
     one_outcome_each = all_closings(before, after, (id, round) => {
       members = after.labs_in(id)
       outcomes.count_under(id) == before.outcomes.count_under(id) + members.size
-        and members.all(lab => after.has_own_outcome(id, round, lab))
+        and members.all(lab => after.has_own_outcome(id, round.lots, lab))
     })
 
-    tx.guard_rule(
+    kept_one_outcome_each = tx.keeps_rule(
       "closing gives each laboratory one outcome, from its own reports",
       one_outcome_each,
     )
+    proved require kept_one_outcome_each
 
     one_step_each = all_closings(before, after, (id, _) => {
       after.labs_in(id).all(lab => after.has_one_new_step(before, id, lab))
     })
 
-    tx.guard_rule("closing adds one step to each laboratory's history", one_step_each)
+    kept_one_step_each =
+      tx.keeps_rule("closing adds one step to each laboratory's history", one_step_each)
+    proved require kept_one_step_each
 
     missing_only_when_due = outcomes.all_changes(before.outcomes, ((id, _), _, new_outcome) => {
       marks = new_outcome?.marks else return false
@@ -248,6 +249,8 @@ pub State is saved_state.Stored {
         or (rounds.get(id) is some(round) and tx.now >= round.due)
     })
 
-    tx.guard_rule("no report is marked as missing before the deadline", missing_only_when_due)
+    kept_missing_only_when_due =
+      tx.keeps_rule("no report is marked as missing before the deadline", missing_only_when_due)
+    proved require kept_missing_only_when_due
   }
 }

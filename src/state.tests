@@ -2,9 +2,9 @@
 // would notice if a rule were weakened or removed. Each names the rule that has to refuse it, or
 // else another rule could hide the loss.
 import ./closing
-import ./lot { Lot, Uniformity }
+import ./lot { Uniformity }
 import ./pair { Pair }
-import ./trays { InTray, Sowing }
+import ./trays { InTray }
 
 // Returns the name of the first rule that `user_id` would break by this edit, or none.
 fn broken_by(user_id: Str, before: State, make_edit: fn(edit State)) -> Text? {
