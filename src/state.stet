@@ -191,6 +191,33 @@ pub State is saved_state.Stored {
     )
     proved require kept_closing_is_final
 
+    members_are_fixed = entries.all_changes(before.entries, ((id, _), old_entry, _) => {
+      old_entry is not none or not before.rounds.has(id)
+    })
+
+    lots_are_fixed = rounds.all_changes(before.rounds, (_, old_round, new_round) => {
+      was = old_round else return true
+      round = new_round else return false
+      round.lots.a.name == was.lots.a.name and round.lots.b.name == was.lots.b.name
+    })
+
+    kept_members_and_lots = tx.keeps_rule(
+      "a round keeps its laboratories and its lots",
+      members_are_fixed and lots_are_fixed,
+    )
+    proved require kept_members_and_lots
+
+    // The coordinator sees an open round's lots, and would learn of the sealed counts from it.
+    consensus_waits = rounds.all_changes(before.rounds, (_, old_round, new_round) => {
+      round = new_round else return true
+      round.closed_at is not none
+        or (round.lots.a.consensus == old_round?.lots.a.consensus
+          and round.lots.b.consensus == old_round?.lots.b.consensus)
+    })
+
+    kept_consensus_waits = tx.keeps_rule("a lot has no consensus until closing", consensus_waits)
+    proved require kept_consensus_waits
+
     only_uniform_lots_count = outcomes.all_changes(before.outcomes, ((id, _), _, new_outcome) => {
       marks = new_outcome?.marks else return false
       lots = rounds.get(id)?.lots else return false

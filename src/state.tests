@@ -60,8 +60,27 @@ test "only a coordinator changes a round or its entries" {
   expect broken_by(
     who,
     with_round(),
-    state => state.entries.put(("spring", "south"), entry("south", "R2")),
+    state => state.entries.put(("autumn", "south"), entry("south", "R2")),
   ) == rule
+}
+
+test "a round keeps its laboratories and its lots" {
+  rule = "a round keeps its laboratories and its lots"
+  side = each(Side.all)
+  expect broken(with_round(), state => state.entries.put(("spring", "south"), entry("south", "R2")))
+    == rule
+  expect broken(
+    with_round(),
+    state => state.change_round(round => round.lots.at(side).name = "oats"),
+  ) == rule
+}
+
+test "a lot has no consensus until closing" {
+  side = each(Side.all)
+  expect broken(with_round(), state => state.change_round(round => {
+    round.lots.at(side).uniformity = :passed
+    round.lots.at(side).consensus = consensus.find([88, 89, 90, 91, 92], 100)
+  })) == "a lot has no consensus until closing"
 }
 
 test "a round keeps its deadline and its sowing" {
