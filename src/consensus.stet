@@ -24,6 +24,14 @@ pub fn find(counts: [Seeds], sown: Seeds) -> Consensus? {
       and 2 * counts.count(count => 100 * count >= found.median.units) >= counts.size
   }
 
+  // The spread comes from chance, or from a deviation that at least half of the counts reach.
+  claim if result is some(found) {
+    is_within_chance(found.spread, sown)
+      or 2 * counts.count(
+        count => 14_826 * (100 * count - found.median.units).abs() >= 10_000 * found.spread.units
+      ) >= counts.size
+  }
+
   if counts.size < min_reports { return none }
   values = counts.map(count => Hundredths(100 * count))
   center = median(values)
@@ -43,6 +51,23 @@ pub proof fn outliers_cannot_drag(counts: [Seeds], sown: Seeds, low: Seeds, high
   claim if find(counts, sown) is some(found) { 100 * low <= found.median.units <= 100 * high }
 }
 
+// Nor can they widen the spread, which would let a poor result pass. It's within 1.4826 times the
+// width of that range, or else within what chance alone can give.
+pub proof fn outliers_cannot_widen(counts: [Seeds], sown: Seeds, low: Seeds, high: Seeds) {
+  require sown > 0, every count in counts { count <= sown }
+  require 2 * counts.count(count => low <= count <= high) > counts.size
+  claim if find(counts, sown) is some(found) {
+    100 * found.spread.units <= 14_826 * (high - low) or is_within_chance(found.spread, sown)
+  }
+
+  outliers_cannot_drag(counts, sown, low, high)
+}
+
+// Chance gives the most when half of the seeds sprout, and then it's √n / 2 for n seeds.
+spec fn is_within_chance(spread: Figure, sown: Seeds) -> Bool {
+  spread.units * spread.units <= 2_500 * sown
+}
+
 fn median(values: [Hundredths]) -> Hundredths {
   require values.size > 0
   claim 2 * values.count(value => value <= result) >= values.size
@@ -58,9 +83,16 @@ fn median(values: [Hundredths]) -> Hundredths {
 // It's the binomial √(n·p·(1 − p)). Two seeds of each kind are added to estimate p, as Agresti and
 // Coull do, so that it isn't 0 for a lot in which every seed sprouts, or none does.
 fn sampling_error(center: Hundredths, sown: Seeds) -> Int {
+  claim result * result <= 2_500 * sown
+
   normal = center + 200
   others = 100 * sown - center + 200
-  (sown * normal * others / ((sown + 4) * (sown + 4))).isqrt()
+  prove (normal - others) * (normal - others) >= 0
+  prove normal * others <= 2_500 * (sown + 4) * (sown + 4)
+  prove sown * normal * others <= 2_500 * sown * ((sown + 4) * (sown + 4))
+  variance = sown * normal * others / ((sown + 4) * (sown + 4))
+  prove variance <= 2_500 * sown
+  variance.isqrt()
 }
 
 // The z-score: how many spreads a count is above the median, rounded toward zero.

@@ -26,6 +26,9 @@ pub fn Mark.score(self) -> Score? {
 }
 
 pub fn Mark.grade(self) -> Grade {
+  claim (result is :satisfactory) == (self is :scored(score) and -2 <= score <= 2)
+  claim (result is :ungraded) == (self is :excused | :not_counted)
+
   match self {
     :scored(score) if score.units.abs() <= warning_limit => :satisfactory
     :scored(score) if score.units.abs() < action_limit => :questionable
@@ -41,8 +44,11 @@ spec fn is_at_fault(mark: Mark) -> Bool {
 // A round's grade is that of its worse sample.
 pub fn grade(marks: Pair<Mark>) -> Grade {
   claim (result is :poor) == (is_at_fault(marks.a) or is_at_fault(marks.b))
-  claim if marks.a is :not_counted { result == marks.b.grade() }
-  claim if marks.b is :not_counted { result == marks.a.grade() }
+  claim if marks.a is :not_counted | :excused { result == marks.b.grade() }
+  claim if marks.b is :not_counted | :excused { result == marks.a.grade() }
+  claim if marks.a is :scored(a) and marks.b is :scored(b) {
+    (result is :satisfactory) == (-2 <= a <= 2 and -2 <= b <= 2) and result is not :ungraded
+  }
 
   (a, b) = (marks.a.grade(), marks.b.grade())
   if Int(a) >= Int(b) { a } else { b }

@@ -34,6 +34,8 @@ pub fn Lot.settled(self, counts: [Seeds], sown: Seeds) -> Lot {
 pub fn Lot.mark(self, normal: Seeds?, is_excused: Bool) -> Mark {
   claim if @uniformity is :failed { result is :not_counted }
   claim (result is :missing) == (@uniformity is :passed and normal is none and not is_excused)
+  claim (result is :excused) == (@uniformity is :passed and normal is none and is_excused)
+  claim (result is :scored(_)) == (@consensus is not none and normal is not none)
   claim if @consensus is some(found) and normal is some(count) {
     result.score() == found.score(count)
   }
