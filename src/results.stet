@@ -3,12 +3,12 @@ import error
 import json { Json }
 import server/http { Request, Response, SignedIn, Staff }
 import server/verbs { Verbs }
-import ./access
+import ./access { Viewer }
 import ./closing
 import ./grading { Diagnosis, Grade, Mark, Score }
 import ./lot { Lot }
 import ./pair { Pair }
-import ./state { database, Outcome }
+import ./state { database, Outcome, State }
 import ./trays { Totals }
 
 pub fn add_routes(edit router: http.Router<Text>) {
@@ -25,10 +25,23 @@ fn close(coordinator: Staff<Text>, request: Request, id: Str) -> Response {
 
 data SampleView is Json { counts: Totals?, z: Score?, mark: Text }
 
+spec fn SampleView.shows(self, counts: Totals?, mark: Mark) -> Bool {
+  @counts == counts and match mark {
+    :scored(score) => @z == score
+    :missing | :excused | :not_counted => @z is none
+  }
+}
+
 pub data OutcomeView { code: Text, grade: Grade, diagnosis: Diagnosis?, samples: Pair<SampleView> }
 pub OutcomeView is Json
 
 pub fn view(code: Str, outcome: Outcome) -> OutcomeView {
+  claim result.code == code
+  claim result.grade == grading.grade(outcome.marks)
+  claim result.diagnosis == grading.diagnose(outcome.marks)
+  claim result.samples.a.shows(outcome.counts.a, outcome.marks.a)
+  claim result.samples.b.shows(outcome.counts.b, outcome.marks.b)
+
   Outcome { counts, marks } = outcome
   samples = Pair.of(side => {
     mark = marks.at(side)
@@ -47,28 +60,58 @@ fn describe(mark: Mark) -> Text {
   }
 }
 
-data Results is Json { seeds_sown: Int, lots: Pair<Lot>, your_code: Text?, labs: List<OutcomeView> }
+pub data Results is Json {
+  seeds_sown: Int,
+  lots: Pair<Lot>,
+  your_code: Text?,
+  labs: List<OutcomeView>,
+}
 
 fn show(caller: SignedIn<Text>, request: Request, id: Str) -> Results {
   viewer = access.viewer_for(caller)
-  database.read(request, state => {
-    round = viewer.round(state, id)
-    if not round.is_closed() {
-      fail error.conflict("the results are sealed until closing", code: "sealed")
-    }
+  database.read(request, state => reply_to_show(viewer, state, id))
+}
 
-    Results {
-      seeds_sown: round.sowing.seeds(),
-      lots: round.lots,
-      your_code: if viewer.is_coordinator {
-        none
-      } else {
-        viewer.entry(state, id, viewer.id).codes.lab
-      },
-      labs: state.outcomes.all()
-        .under(id)
-        .to_list()
-        .map((((_, code), outcome)) => view(code, outcome)),
+pub fn reply_to_show(viewer: Viewer, state: State, id: Str) -> Results {
+  claim if succeeds {
+    state.rounds.row(id) is some(round)
+      and round.closed_at is not none
+      and result.lots == round.lots
+  }
+
+  // They have each of the round's outcomes once, in the order of the codes, and nothing else.
+  claim if succeeds {
+    every code: Text {
+      state.outcomes.has((id, code)) == result.labs.any(shown => shown.code == code)
     }
-  })
+  }
+
+  claim if succeeds {
+    every at in 1..result.labs.size { result.labs[at - 1].code < result.labs[at].code }
+  }
+
+  claim if succeeds {
+    every shown in result.labs {
+      state.outcomes.row((id, shown.code)) is some(outcome) and shown == view(shown.code, outcome)
+    }
+  }
+
+  round = viewer.round(state, id)
+  if not round.is_closed() {
+    fail error.conflict("the results are sealed until closing", code: "sealed")
+  }
+
+  Results {
+    seeds_sown: round.sowing.seeds(),
+    lots: round.lots,
+    your_code: if viewer.is_coordinator {
+      none
+    } else {
+      viewer.entry(state, id, viewer.id).codes.lab
+    },
+    labs: state.outcomes.all()
+      .under(id)
+      .to_list()
+      .map((((_, code), outcome)) => view(code, outcome)),
+  }
 }
