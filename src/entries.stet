@@ -22,7 +22,7 @@ data EntryView is Json {
   is_excused: Bool,
 }
 
-data Entries is Json { entries: List<EntryView> }
+pub data Entries is Json { entries: List<EntryView> }
 
 fn view(viewer: Viewer, state: State, round_id: Str, lab: Str) -> EntryView {
   entry = viewer.entry(state, round_id, lab)
@@ -42,11 +42,13 @@ fn view(viewer: Viewer, state: State, round_id: Str, lab: Str) -> EntryView {
 
 fn list(coordinator: Staff<Text>, request: Request, id: Str) -> Entries {
   viewer = access.viewer_for(http.caller_of_staff(coordinator))
-  database.read(request, state => {
-    _ = viewer.round(state, id)
-    entries = state.labs_in(id).map(lab => view(viewer, state, id, lab))
-    Entries { entries: entries.sorted_by(entry => entry.name[..]) }
-  })
+  database.read(request, state => reply_to_list(viewer, state, id))
+}
+
+pub fn reply_to_list(viewer: Viewer, state: State, id: Str) -> Entries {
+  _ = viewer.round(state, id)
+  entries = state.entries.all().under(id).keys().map(((_, lab)) => view(viewer, state, id, lab))
+  Entries { entries: entries.sorted_by(entry => entry.name[..]) }
 }
 
 data Excuse is Json { is_excused: Bool }

@@ -36,42 +36,55 @@ fn register(coordinator: Staff<Text>, request: Request, new: NewLab) -> Response
   })
 }
 
-data LabView is Json { id: Text, name: Text, standing: Standing }
-
-fn view(viewer: Viewer, state: State, id: Str) -> LabView {
-  LabView { id, name: viewer.lab(state, id).name, standing: viewer.standing(state, id) }
-}
+pub data LabView is Json { id: Text, name: Text, standing: Standing }
 
 fn list(coordinator: Staff<Text>, request: Request, wanted: Wanted) -> Page<LabView> {
   viewer = access.viewer_for(http.caller_of_staff(coordinator))
-  database.read(request, state => {
-    Page.of(state.labs.all().page(wanted.from, wanted.limit, (id, _) => view(viewer, state, id)))
-  })
+  database.read(request, state => reply_to_list(viewer, state, wanted))
+}
+
+pub fn reply_to_list(viewer: Viewer, state: State, wanted: Wanted) -> Page<LabView> {
+  ids = state.labs.all().page(wanted.from, wanted.limit, (id, _) => copy id)
+  Page { items: ids.items.map(id => reply_to_show(viewer, state, id)), next: ids.next }
 }
 
 fn show(caller: SignedIn<Text>, request: Request, id: Str) -> LabView {
   viewer = access.viewer_for(caller)
-  database.read(request, state => view(viewer, state, id))
+  database.read(request, state => reply_to_show(viewer, state, id))
+}
+
+pub fn reply_to_show(viewer: Viewer, state: State, id: Str) -> LabView {
+  LabView { id, name: viewer.lab(state, id).name, standing: viewer.standing(state, id) }
 }
 
 // `standing` is the laboratory's standing just after this round.
-data PastRound is Json { round: Text, title: Text, outcome: OutcomeView, standing: Standing }
+pub data PastRound is Json { round: Text, title: Text, outcome: OutcomeView, standing: Standing }
 
-// The round that closed last comes first.
 fn history(caller: SignedIn<Text>, request: Request, id: Str, wanted: Wanted) -> Page<PastRound> {
   viewer = access.viewer_for(caller)
-  database.read(request, state => {
-    _ = viewer.lab(state, id)
-    Page.of(
-      state.history.all().under(id).reversed().page(wanted.from, wanted.limit, (_, stored) => {
-        Step { round_id, code, standing } = viewer.step(id, stored)
-        outcome =
-          state.outcomes.get((round_id, code)) else panic("a step is saved with its outcome")
-        title = viewer.round(state, round_id).title
-        PastRound { round: round_id, title, outcome: results.view(code, outcome), standing }
-      })
-    )
+  database.read(request, state => reply_to_history(viewer, state, id, wanted))
+}
+
+// The round that closed last comes first.
+pub fn reply_to_history(viewer: Viewer, state: State, id: Str, wanted: Wanted) -> Page<PastRound> {
+  _ = viewer.lab(state, id)
+  latest_first = state.history.all().under(id).reversed()
+  page = latest_first.page(wanted.from, wanted.limit, (_, stored) => {
+    step = viewer.step(id, stored)
+    outcome =
+      state.outcomes.get((step.round_id, step.code)) else panic("a step is saved with its outcome")
+    (step, results.view(step.code, outcome))
   })
+
+  // The rounds are read outside the walk, where privacy.stet's proof can follow that.
+  items = page.items.map(((step, outcome)) => PastRound {
+    round: step.round_id,
+    title: viewer.round(state, step.round_id).title,
+    outcome,
+    standing: step.standing,
+  })
+
+  Page { items, next: page.next }
 }
 
 // For a laboratory that has lost its password. Its old password and sessions stop working.

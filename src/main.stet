@@ -14,6 +14,7 @@ import ./access
 import ./accounts
 import ./entries
 import ./labs
+import ./privacy
 import ./results
 import ./rounds
 import ./samples

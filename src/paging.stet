@@ -1,7 +1,6 @@
 // Lists that grow without limit are sent a page at a time.
 import json { Json }
 import server/http
-import server/store
 
 pub type PageSize = Int where 1 <= it <= 200
 
@@ -10,7 +9,3 @@ pub data Wanted is http.Query { from: Text = "", limit: PageSize = 50 }
 
 pub data Page<T> { items: List<T>, next: Text? }
 pub Page<T: Json> is Json { writes_null = true }
-
-pub fn Page.of<T: Owned>(take page: store.Page<T>) -> Page<T> {
-  Page { items: take page.items, next: page.next }
-}

@@ -2,6 +2,7 @@
 import error
 import json { Json }
 import server/http { Request, Response, SignedIn, Staff }
+import server/store
 import server/verbs { Verbs }
 import ./access { Viewer }
 import ./closing
@@ -77,23 +78,7 @@ pub fn reply_to_show(viewer: Viewer, state: State, id: Str) -> Results {
     state.rounds.row(id) is some(round)
       and round.closed_at is not none
       and result.lots == round.lots
-  }
-
-  // They have each of the round's outcomes once, in the order of the codes, and nothing else.
-  claim if succeeds {
-    every code: Text {
-      state.outcomes.has((id, code)) == result.labs.any(shown => shown.code == code)
-    }
-  }
-
-  claim if succeeds {
-    every at in 1..result.labs.size { result.labs[at - 1].code < result.labs[at].code }
-  }
-
-  claim if succeeds {
-    every shown in result.labs {
-      state.outcomes.row((id, shown.code)) is some(outcome) and shown == view(shown.code, outcome)
-    }
+      and result.labs == views(state.outcomes, id)
   }
 
   round = viewer.round(state, id)
@@ -109,9 +94,20 @@ pub fn reply_to_show(viewer: Viewer, state: State, id: Str) -> Results {
     } else {
       viewer.entry(state, id, viewer.id).codes.lab
     },
-    labs: state.outcomes.all()
-      .under(id)
-      .to_list()
-      .map((((_, code), outcome)) => view(code, outcome)),
+    labs: views(state.outcomes, id),
   }
+}
+
+// Shows each of the round's outcomes once, in the order of the codes, and nothing else.
+fn views(outcomes: store.Table<(Text, Text), Outcome>, id: Str) -> List<OutcomeView> {
+  claim every code: Text {
+    outcomes.has((id, code)) == result.any(shown => shown.code == code)
+  }
+
+  claim every at in 1..result.size { result[at - 1].code < result[at].code }
+  claim every shown in result {
+    outcomes.row((id, shown.code)) is some(outcome) and shown == view(shown.code, outcome)
+  }
+
+  outcomes.all().under(id).to_list().map((((_, code), outcome)) => view(code, outcome))
 }

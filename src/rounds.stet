@@ -24,7 +24,7 @@ pub fn add_routes(edit router: http.Router<Text>) {
   router.write("PUT /rounds/:id/lots/:lot/uniformity", record_uniformity)
 }
 
-data RoundView is Json {
+pub data RoundView is Json {
   id: Text,
   title: Text,
   due: Moment,
@@ -95,31 +95,30 @@ fn enter(edit state: State, round_id: Str, lab: Str) {
   }
 }
 
-// The newest come first. A laboratory gets only the rounds that it's in.
 fn list(caller: SignedIn<Text>, request: Request, wanted: Wanted) -> Page<RoundView> {
   viewer = access.viewer_for(caller)
-  database.read(
-    request,
-    state => Page.of(
-      if viewer.is_coordinator {
-        state.rounds.all()
-          .reversed()
-          .page(wanted.from, wanted.limit, (id, round) => view(viewer, id, round))
-      } else {
-        entries = state.entries.all_with_key(it => it.lab, viewer.id).reversed()
-        entries.page(
-          wanted.from,
-          wanted.limit,
-          ((id, _), _) => view(viewer, id, viewer.round(state, id)),
-        )
-      }
-    ),
-  )
+  database.read(request, state => reply_to_list(viewer, state, wanted))
+}
+
+// The newest come first. A laboratory gets only the rounds that it's in.
+pub fn reply_to_list(viewer: Viewer, state: State, wanted: Wanted) -> Page<RoundView> {
+  ids = if viewer.is_coordinator {
+    state.rounds.all().reversed().page(wanted.from, wanted.limit, (id, _) => copy id)
+  } else {
+    entries = state.entries.all_with_key(it => it.lab, viewer.id).reversed()
+    entries.page(wanted.from, wanted.limit, ((id, _), _) => copy id)
+  }
+
+  Page { items: ids.items.map(id => reply_to_show(viewer, state, id)), next: ids.next }
 }
 
 fn show(caller: SignedIn<Text>, request: Request, id: Str) -> RoundView {
   viewer = access.viewer_for(caller)
-  database.read(request, state => view(viewer, id, viewer.round(state, id)))
+  database.read(request, state => reply_to_show(viewer, state, id))
+}
+
+pub fn reply_to_show(viewer: Viewer, state: State, id: Str) -> RoundView {
+  view(viewer, id, viewer.round(state, id))
 }
 
 data Verdict is Json { passed: Bool }

@@ -4,9 +4,9 @@ import json { Json }
 import server/http { Request, Response, SignedIn }
 import server/private_rows { Private }
 import server/verbs { Verbs }
-import ./access
+import ./access { Viewer }
 import ./pair { Side }
-import ./state { database, Report, report_key }
+import ./state { database, Report, report_key, State }
 import ./trays { Sowing, Tray }
 
 pub fn add_routes(edit router: http.Router<Text>) {
@@ -15,23 +15,34 @@ pub fn add_routes(edit router: http.Router<Text>) {
 }
 
 // `trays` is left out until there's a report, and `lot` until closing.
-data Sample is Json { code: Text, lot: Side? = none, trays: List<Tray>? }
-data Samples is Json { lab_code: Text, samples: List<Sample> }
+pub data Sample is Json { code: Text, lot: Side? = none, trays: List<Tray>? }
+pub data Samples is Json { lab_code: Text, samples: List<Sample> }
 
 fn list(caller: SignedIn<Text>, request: Request, id: Str) -> Samples {
   viewer = access.viewer_for(caller)
-  database.read(request, state => {
-    codes = viewer.entry(state, id, viewer.id).codes
-    is_closed = viewer.round(state, id).is_closed()
-    samples = Side.all.map(side => Sample {
-      code: codes.samples.at(side),
-      lot: if is_closed { side } else { none },
-      trays: viewer.own_report(state, id, side)?.trays,
-    })
+  database.read(request, state => reply_to_list(viewer, state, id))
+}
 
-    // In the order of the lots, they'd tell two laboratories which of their samples match.
-    Samples { lab_code: codes.lab, samples: samples.sorted_by(sample => sample.code[..]) }
+pub fn reply_to_list(viewer: Viewer, state: State, id: Str) -> Samples {
+  // Until closing, neither a field nor their order says which sample is from which lot.
+  claim if succeeds {
+    result.samples.size == 2 and result.samples[0].code <= result.samples[1].code
+  }
+
+  claim if succeeds and state.rounds.row(id)?.closed_at is none {
+    every sample in result.samples { sample.lot is none }
+  }
+
+  codes = viewer.entry(state, id, viewer.id).codes
+  is_closed = viewer.round(state, id).is_closed()
+  samples = Side.all.map(side => Sample {
+    code: codes.samples.at(side),
+    lot: if is_closed { side } else { none },
+    trays: viewer.own_report(state, id, side)?.trays,
   })
+
+  // In the order of the lots, they'd tell two laboratories which of their samples match.
+  Samples { lab_code: codes.lab, samples: samples.sorted_by(sample => sample.code[..]) }
 }
 
 data NewReport is Json { trays: List<Tray> }
@@ -45,22 +56,34 @@ fn save_report(
   new: NewReport,
 ) -> Response {
   database.write(request, caller, (state, tx) => {
-    viewer = access.writer_for(tx)
-    samples = viewer.entry(state, id, viewer.id).codes.samples
-    side = error.found(Side.all.first_where(side => samples.at(side) == code))
-    round = viewer.round(state, id)
-    round.check_open()
-    if round.is_past_due(tx.now) {
-      fail error.conflict("the deadline has passed", code: "past_due")
-    }
-
-    check_counts(round.sowing, new.trays)
+    side = check_report(access.writer_for(tx), state, id, code, new.trays, tx.now)
     state.reports.put(
       report_key(id, tx.user_id, side),
       Private(tx.user_id, Report { trays: new.trays }),
     )
     http.json_of(200, Sample { code, trays: new.trays })
   })
+}
+
+// Makes every refusal of a report, and returns the lot that it's on.
+pub fn check_report(
+  viewer: Viewer,
+  state: State,
+  id: Str,
+  code: Str,
+  trays: [Tray],
+  now: Moment,
+) -> Side {
+  samples = viewer.entry(state, id, viewer.id).codes.samples
+  side = error.found(Side.all.first_where(side => samples.at(side) == code))
+  round = viewer.round(state, id)
+  round.check_open()
+  if round.is_past_due(now) {
+    fail error.conflict("the deadline has passed", code: "past_due")
+  }
+
+  check_counts(round.sowing, trays)
+  side
 }
 
 // A refusal is logged, so it doesn't repeat any of the counts.

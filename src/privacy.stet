@@ -1,0 +1,108 @@
+// Proves that no reply to a GET, and no refusal of a report, depends on a secret. Each proof
+// changes the secret in the stored data, and compares the replies from before and after. Nothing
+// calls them.
+import error
+import server/private_rows { Private }
+import ./access { Viewer }
+import ./entries { Entries }
+import ./labs { LabView, PastRound }
+import ./lot { Lot }
+import ./paging { Page, Wanted }
+import ./pair { Pair, Side }
+import ./results { Results }
+import ./rounds { RoundView }
+import ./samples { Samples }
+import ./state { Report, report_key, State }
+import ./trays { Tray }
+
+// Every GET route that reads the stored data, and the one write that a laboratory makes to it. Add
+// a case for each new one.
+pub type Asked =
+  | labs(wanted: Wanted)
+  | lab(id: Text)
+  | history(id: Text, wanted: Wanted)
+  | rounds(wanted: Wanted)
+  | round(id: Text)
+  | entries(id: Text)
+  | samples(id: Text)
+  | results(id: Text)
+  | report(id: Text, code: Text, trays: List<Tray>, now: Moment)
+
+type Reply =
+  | labs(Page<LabView>)
+  | lab(LabView)
+  | history(Page<PastRound>)
+  | rounds(Page<RoundView>)
+  | round(RoundView)
+  | entries(Entries)
+  | samples(Samples)
+  | results(Results)
+  | accepted(Side)
+  | refused(error.Error)
+
+fn reply_or_fail(viewer: Viewer, state: State, asked: Asked) -> Reply {
+  match asked {
+    :labs(wanted) => :labs(labs.reply_to_list(viewer, state, wanted))
+    :lab(id) => :lab(labs.reply_to_show(viewer, state, id))
+    :history(id, wanted) => :history(labs.reply_to_history(viewer, state, id, wanted))
+    :rounds(wanted) => :rounds(rounds.reply_to_list(viewer, state, wanted))
+    :round(id) => :round(rounds.reply_to_show(viewer, state, id))
+    :entries(id) => :entries(entries.reply_to_list(viewer, state, id))
+    :samples(id) => :samples(samples.reply_to_list(viewer, state, id))
+    :results(id) => :results(results.reply_to_show(viewer, state, id))
+    :report(id, code, trays, now) =>
+      :accepted(samples.check_report(viewer, state, id, code, trays, now))
+  }
+}
+
+fn reply(viewer: Viewer, state: State, asked: Asked) -> Reply {
+  reply_or_fail(viewer, state, asked) catch refusal { :refused(refusal) }
+}
+
+// Until a round closes, its lots' names and verdicts make no difference to a laboratory.
+pub fn lots_are_hidden(
+  edit state: State,
+  viewer: Viewer,
+  asked: Asked,
+  id: Str,
+  other_lots: Pair<Lot>,
+) -> ProofOnly<Bool> fails nothing {
+  claim result
+
+  var round = state.rounds.get(id) else return proof_only(true)
+  if viewer.is_coordinator or round.closed_at is not none { return proof_only(true) }
+
+  before = reply(viewer, state, asked)
+  round.lots = other_lots
+  state.rounds.put(id, round)
+  after = reply(viewer, state, asked)
+  prove identical(before, after) by { cases asked }
+  proof_only(identical(before, after))
+}
+
+// The counts in a report make no difference to anyone but its laboratory, not even the coordinator.
+// Closing publishes them by copying them into the outcomes.
+pub fn counts_are_sealed(
+  edit state: State,
+  viewer: Viewer,
+  asked: Asked,
+  id: Str,
+  lab: Str,
+  side: Side,
+  other_report: Report,
+) -> ProofOnly<Bool> fails nothing {
+  claim result
+
+  key = report_key(id, lab, side)
+  if viewer.id == lab or not state.reports.has(key) { return proof_only(true) }
+
+  before = reply(viewer, state, asked)
+  state.reports.put(key, Private(lab, other_report))
+  after = reply(viewer, state, asked)
+
+  // These are the two replies that read the reports.
+  prove if asked is :samples(_) { identical(before, after) }
+  prove if asked is :entries(_) { identical(before, after) }
+  prove identical(before, after) by { cases asked }
+  proof_only(identical(before, after))
+}
