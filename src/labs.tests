@@ -141,3 +141,36 @@ test "the fifth laboratory can't escape a poor round by leaving too few reports 
     expect status(labs[0]) == "clear" and status(labs[4]) == "warned"
   })
 }
+
+test "an invitation that was replaced can't be used to reach a sealed report" {
+  with_server(() => {
+    (coordinator, labs, round) = five_in_a_round()
+    again = "/labs/{labs[0].id}/invitation"
+    kept = coordinator.post(again, "").text_at("invitation")
+    handed_over = if each(true, false) {
+      coordinator.post(again, "")
+    } else {
+      coordinator.post("/labs", `{"name":"lab0"}`)
+    }
+
+    expect join(handed_over.text_at("invitation"), "lab0 password") == 204
+    lab = log_in("lab0")
+    expect report(lab, round, sample_codes(lab, round)[0], 90).status() == 200
+    expect join(kept, "the coordinator's choice") == 403
+    expect lab.get("{round}/samples").int_at("samples.0.trays.0.normal") == 90
+  })
+}
+
+test "one report, on either lot of any open round, is enough to refuse a new invitation" {
+  with_server(() => {
+    (coordinator, labs, spring) = five_in_a_round()
+    autumn = open_round(coordinator, "Autumn", ids(labs))
+    counts: (Int?, Int?) = each((some(90), none), (none, some(70)))
+    report_all(coordinator, each(spring, autumn), labs, [counts])
+
+    // It's still sealed when it's overdue.
+    move_clock(each(0s, day * 14))
+    expect refusal(coordinator.post("/labs/{labs[0].id}/invitation", "")) == "409 has_sealed_report"
+    expect coordinator.post("/labs/{labs[1].id}/invitation", "").status() == 201
+  })
+}
