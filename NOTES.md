@@ -27,7 +27,7 @@ SPEC.md leaves these open. Each says what the service does until the owner decid
 
 ## Other rules
 - A round has 5 to 1,000 laboratories, and a sample has up to 40 trays of up to 1,000 seeds. Its
-  laboratories, deadline and sowing are fixed when it opens.
+  laboratories, lots, deadline and sowing are fixed when it opens.
 - A lot is issued in one round only. Names that differ only in case or outer spaces are the same lot.
 - A lot that passed can be failed until closing. A failure can't be taken back.
 - Until closing, a laboratory isn't told the lots' names or verdicts, or which sample is from which.

@@ -96,25 +96,63 @@ A laboratory gets 404 for another laboratory, and for a round that it isn't in.
 
 ## What's proved, and what isn't
 
-Proved for every route, taking the store and sign-in on trust:
+The proofs take the store, sign-in and the random numbers on trust. They don't say that a valid
+request is accepted, or how a reply is spelled in JSON. Both of those are only tested.
+
+**Proved of what's saved, for every route,** and checked on every change too:
+- Only a coordinator registers a laboratory or changes a round. A round keeps its laboratories, their
+  codes, its lots' names, its deadline and its sowing.
 - A report is saved only by its own laboratory, before the deadline and before closing, and is never
   removed. It has the right number of trays, and each adds up to the seeds sown.
 - A lot that has failed its check stays failed, and no sample of it is scored or marked as missing.
+- A round closes only with both lots checked, and nobody is marked as missing before the deadline.
+- A lot gets a consensus only at closing. It's worked out from every report on that lot, whether or
+  not the laboratory was excused.
+- Closing gives each laboratory in the round one outcome, under its own code, and adds no others. The
+  outcome's counts and marks come from that laboratory's own reports.
+- Closing adds one step to the history of each laboratory in the round, which moves its standing by
+  its own grade. Nothing else adds a step, and none is ever changed or removed.
 - Outcomes are saved only at closing, and after that the round, its entries and its outcomes never
   change.
 
-Proved of the functions that do the scoring. That closing gives them the right counts, and that the
-replies show their answers, is only tested:
-- If more than half of the counts lie in some range, so does the median, whatever the rest are.
-- A score is the distance from the median in spreads, rounded toward zero. The spread is only tested.
-- A round is poor exactly when a sample scores 3 or more either way, or is marked as missing. If one
-  lot doesn't count, the grade is the other's alone.
+**Proved of the scoring:**
+- If more than half of the counts lie in some range, then whatever the rest are, the median lies in
+  it too, and the spread is at most 1.4826 times its width or √n / 2 for n seeds sown, whichever is
+  more. The spread's exact value is only tested, and so is that it's never below the sampling error.
+- A score is the distance from the median in spreads, rounded toward zero.
+- A round is poor exactly when a sample scores 3 or more either way, or is marked as missing. With two
+  scores, it's satisfactory exactly when both are within 2. If one sample is excused or doesn't count,
+  the grade is the other's alone.
 - Two scores past 2 on the same side are always called a bias, and two on opposite sides never are.
+  The pattern of a single miss, and the figures `bias` and `scatter`, are only tested.
 - One poor round never means probation, two in three always do, and it takes two passes to clear.
 
-Checked as it runs: a report is unsealed for scoring only once its round is closed, no code is issued
-twice, only a coordinator changes a round, and a standing moves only by that laboratory's own grade.
+**Proved of the replies.** These are about the functions that make them. That each route passes its
+real caller to one, and sends what it returns, is only tested:
+- The results are given only for a closed round. They have its lots as saved, and each of its outcomes
+  once, in the order of the codes, with the saved counts and scores and the grade that those give.
+  The word for each mark is only tested, and so are the replies on standings and history.
+- The counts in a saved report make no difference to anyone but its laboratory, not even to the
+  coordinator. Others see only the totals that closing copies into the outcomes.
+- Until closing, the lots' names and verdicts make no difference to a laboratory. Its samples are
+  listed in the order of their codes, without their lots.
 
-Only tested: that no reply gives away a sealed count or whose a code is, that valid requests are
-accepted, and that reports and closings survive crashes, disk faults and races. test/run.stet and
-slow/all_report.stet run the largest round on the built server.
+The last two compare every GET's reply or refusal, and whether a report is refused and why, before and
+after the secret is changed (src/privacy.stet). They say nothing of timing, of the log, or of the other
+routes that write. Tests that play a scene twice compare the replies of those too.
+
+**Proved of the codes:** after its prefix, each character is a fresh random draw, and the function that
+enters a laboratory in a round saves its codes just as they were drawn.
+
+**Checked as it runs:** a report is unsealed for scoring only once its round is closed, and no code or
+lot is issued twice.
+
+**Only tested:**
+- That no reply tells a laboratory whose a code is or who else took part, and that nothing in a code
+  or in its place in the results follows a laboratory from round to round.
+- That no invitation, new or replaced, leads to a report that's already sealed.
+- That whole rounds, from the requests to the published JSON, agree with the plain model in
+  src/model.tests.
+- That reports and closings survive crashes, disk faults and races.
+
+test/run.stet and slow/all_report.stet run the largest round on the built server.
