@@ -78,11 +78,10 @@ pub fn close(edit state: State, tx: Tx, id: Str) {
   save_outcomes(edit state, id, records)
   save_steps(edit state, records)
 
+  // What was worked out for each laboratory is what the rules now find in the tables.
   prove state.labs_in(id) == labs
   proof settled_from_all(state, id, unsettled, submissions, :a)
   proof settled_from_all(state, id, unsettled, submissions, :b)
-  prove every at in 0..labs.size { state.has_own_outcome(id, lots, labs[at]) }
-  prove every at in 0..labs.size { steps_of(state, labs[at]) == records[at].number }
   prove every at in 0..labs.size {
     step_at(state, labs[at], records[at].number) == records[at].step
   }

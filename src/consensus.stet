@@ -87,9 +87,10 @@ fn sampling_error(center: Hundredths, sown: Seeds) -> Int {
 
   normal = center + 200
   others = 100 * sown - center + 200
+
+  // The two have a fixed sum, so their product is largest when they're equal.
   prove (normal - others) * (normal - others) >= 0
   prove normal * others <= 2_500 * (sown + 4) * (sown + 4)
-  prove sown * normal * others <= 2_500 * sown * ((sown + 4) * (sown + 4))
   variance = sown * normal * others / ((sown + 4) * (sown + 4))
   prove variance <= 2_500 * sown
   variance.isqrt()

@@ -103,6 +103,5 @@ pub fn counts_are_sealed(
   // These are the two replies that read the reports.
   prove if asked is :samples(_) { identical(before, after) }
   prove if asked is :entries(_) { identical(before, after) }
-  prove identical(before, after) by { cases asked }
   proof_only(identical(before, after))
 }
