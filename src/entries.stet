@@ -25,6 +25,14 @@ data EntryView is Json {
 pub data Entries is Json { entries: List<EntryView> }
 
 fn view(viewer: Viewer, state: State, round_id: Str, lab: Str) -> EntryView {
+  // The coordinator packs from this, so it has the codes that reports are filed by.
+  claim if succeeds {
+    state.entry_of(round_id, lab) is some(own)
+      and result.lab == lab
+      and result.samples.a.code == own.codes.samples.a
+      and result.samples.b.code == own.codes.samples.b
+  }
+
   entry = viewer.entry(state, round_id, lab)
   samples = Pair.of(side => Packet {
     code: entry.codes.samples.at(side),

@@ -3,6 +3,7 @@ import error
 import json { Json }
 import server/http { Request, Response, SignedIn }
 import server/private_rows { Private }
+import server/saved_state { Tx }
 import server/verbs { Verbs }
 import ./access { Viewer }
 import ./pair { Side }
@@ -33,6 +34,14 @@ pub fn reply_to_list(viewer: Viewer, state: State, id: Str) -> Samples {
     every sample in result.samples { sample.lot is none }
   }
 
+  // After it, each is shown with the lot that it really came from.
+  claim if succeeds and state.rounds.row(id)?.closed_at is not none {
+    every sample in result.samples {
+      sample.lot is some(side)
+        and state.entry_of(id, viewer.id)?.codes.samples.at(side) == sample.code
+    }
+  }
+
   codes = viewer.entry(state, id, viewer.id).codes
   is_closed = viewer.round(state, id).is_closed()
   samples = Side.all.map(side => Sample {
@@ -56,13 +65,26 @@ fn save_report(
   new: NewReport,
 ) -> Response {
   database.write(request, caller, (state, tx) => {
-    side = check_report(access.writer_for(tx), state, id, code, new.trays, tx.now)
-    state.reports.put(
-      report_key(id, tx.user_id, side),
-      Private(tx.user_id, Report { trays: new.trays }),
-    )
-    http.json_of(200, Sample { code, trays: new.trays })
+    http.json_of(200, file_report(edit state, tx, id, code, new.trays))
   })
+}
+
+fn file_report(edit state: State, tx: Tx, id: Str, code: Str, trays: [Tray]) -> Sample {
+  // It's saved as it was sent, under the lot that the coordinator packed with this code.
+  claim if succeeds {
+    any side: Side {
+      state.entry_of(id, tx.user_id)?.codes.samples.at(side) == code
+        and state.reports.row(report_key(id, tx.user_id, side))
+          == Private(tx.user_id, Report { trays })
+    }
+  }
+
+  // The receipt doesn't say which lot that is.
+  claim if succeeds { result == Sample { code, lot: none, trays } }
+
+  side = check_report(access.writer_for(tx), state, id, code, trays, tx.now)
+  state.reports.put(report_key(id, tx.user_id, side), Private(tx.user_id, Report { trays }))
+  Sample { code, trays }
 }
 
 // Makes every refusal of a report, and returns the lot that it's on.

@@ -2,8 +2,10 @@ import tasks
 import server/scenarios { anonymous, checkpoint, day, move_clock, TestClient }
 import server/two_worlds
 import ./main
+import ./pair { Pair }
 import ./scenes {
-  close_round, coordinator_settings, five_in_a_round, refusal, report, sample_codes, TestLab,
+  check_lot, close_round, coordinator_settings, five_in_a_round, refusal, report, sample_codes,
+  TestLab,
 }
 
 with scenarios
@@ -69,6 +71,37 @@ test "neither another laboratory nor the coordinator can tell what was reported"
     )
 
     for outsider in [labs[1].client, coordinator] { _ = close_round(outsider, round) }
+  })
+}
+
+// All that a laboratory is sent about one sample as it reports on it, with the code taken out.
+fn told_about(lab: TestClient, round: Str, code: Str) -> List<Text> {
+  at = sample_codes(lab, round).find(code) else panic("it's another laboratory's code")
+  told = [
+    lab.get("{round}/samples").json_at("samples.{at}"),
+    lab.put("{round}/samples/{code}", `{"trays":[]}`).body,
+    report(lab, round, code, 90).body,
+    lab.get("{round}/samples").json_at("samples.{at}"),
+  ]
+  told.map(text => text.replace(code, ""))
+}
+
+test "a laboratory is told the same about both samples until closing, and then each one's lot" {
+  with_server(() => {
+    (coordinator, labs, round) = five_in_a_round()
+    lab = labs[0].client
+    packets = coordinator.get("{round}/entries")
+    codes = Pair.of(side => packets.text_at("entries.0.samples.{side.name}.code"))
+    expect check_lot(coordinator, round, "a", true).status() == 200
+    expect check_lot(coordinator, round, "b", false).status() == 200
+    expect told_about(lab, round, codes.a) == told_about(lab, round, codes.b)
+
+    move_clock(day * 14)
+    expect close_round(coordinator, round).status() == 204
+    for at, code in sample_codes(lab, round) {
+      expect lab.get("{round}/samples").text_at("samples.{at}.lot")
+        == if code == codes.a { "a" } else { "b" }
+    }
   })
 }
 
