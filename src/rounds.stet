@@ -132,16 +132,31 @@ fn record_uniformity(
 ) -> Response {
   database.write(request, coordinator, (state, tx) => {
     viewer = access.writer_for(tx)
-    var round = viewer.round(state, id)
-    round.check_open()
-
-    // Otherwise a lot could be checked again and again until it passed.
-    if verdict.passed and round.lots.at(lot).uniformity is :failed {
-      fail error.conflict("the lot has already failed its check", code: "lot_failed")
-    }
-
-    round.lots.at(lot).uniformity = if verdict.passed { :passed } else { :failed }
-    state.rounds.put(id, round)
+    round = save_verdict(viewer, edit state, id, lot, verdict.passed)
     http.json_of(200, view(viewer, id, round))
   })
+}
+
+// Returns the round as it now is.
+fn save_verdict(viewer: Viewer, edit state: State, id: Str, lot: Side, passed: Bool) -> Round {
+  // The verdict is saved as it was given, and for that lot alone.
+  claim if succeeds {
+    state.rounds.row(id) == result
+      and result.lots.at(lot).uniformity == if passed { :passed } else { :failed }
+      and every other: Side {
+        other == lot or (old state).rounds.row(id)?.lots.at(other) == result.lots.at(other)
+      }
+  }
+
+  var round = viewer.round(state, id)
+  round.check_open()
+
+  // Otherwise a lot could be checked again and again until it passed.
+  if passed and round.lots.at(lot).uniformity is :failed {
+    fail error.conflict("the lot has already failed its check", code: "lot_failed")
+  }
+
+  round.lots.at(lot).uniformity = if passed { :passed } else { :failed }
+  state.rounds.put(id, round)
+  round
 }
