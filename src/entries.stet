@@ -25,14 +25,6 @@ data EntryView is Json {
 pub data Entries is Json { entries: List<EntryView> }
 
 fn view(viewer: Viewer, state: State, round_id: Str, lab: Str) -> EntryView {
-  // The coordinator packs from this, so it has the codes that reports are filed by.
-  claim if succeeds {
-    state.entry_of(round_id, lab) is some(own)
-      and result.lab == lab
-      and result.samples.a.code == own.codes.samples.a
-      and result.samples.b.code == own.codes.samples.b
-  }
-
   entry = viewer.entry(state, round_id, lab)
   samples = Pair.of(side => Packet {
     code: entry.codes.samples.at(side),
@@ -45,6 +37,16 @@ fn view(viewer: Viewer, state: State, round_id: Str, lab: Str) -> EntryView {
     lab_code: entry.codes.lab,
     samples,
     is_excused: entry.is_excused,
+  }
+}
+
+// The coordinator packs from the view, so it has the codes that reports are filed by.
+pub proof fn packets_have_their_own_codes(viewer: Viewer, state: State, round_id: Str, lab: Str) {
+  claim if view(viewer, state, round_id, lab) returns shown {
+    state.entry_of(round_id, lab) is some(entry)
+      and shown.lab == lab
+      and shown.samples.a.code == entry.codes.samples.a
+      and shown.samples.b.code == entry.codes.samples.b
   }
 }
 

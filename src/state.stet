@@ -16,6 +16,7 @@ import ./trays { Seeds, Sowing, Totals, Tray }
 
 // A laboratory's account has role 0.
 pub const coordinator_role = 1
+claim coordinator_role > 0
 
 pub data Lab { name: Text }
 
@@ -27,6 +28,9 @@ pub data Entry { codes: Codes, is_excused: Bool = false }
 pub data Report { trays: List<Tray> }
 
 pub fn report_key(round_id: Str, lab: Str, side: Side) -> (Text, Text, Text) {
+  // No two reports share a key. The rules and the claims find reports by it too.
+  claim result.0 == round_id and result.1 == lab and (result.2 == "a") == (side is :a)
+
   (round_id, lab, side.name)
 }
 

@@ -53,3 +53,9 @@ pub fn totals(trays: [Tray]) -> Totals {
     ungerminated: Seeds(trays.sum(tray => tray.ungerminated)),
   }
 }
+
+// Valid counts account for every seed in the sample, which is the number that scoring goes by.
+pub proof fn valid_counts_cover_the_sample(sowing: Sowing, trays: [Tray]) {
+  require sowing.miscount(trays) is none
+  claim trays.sum(tray => tray.normal + tray.abnormal + tray.ungerminated) == sowing.seeds()
+}
