@@ -32,15 +32,28 @@ pub fn find(counts: [Seeds], sown: Seeds) -> Consensus? {
       ) >= counts.size
   }
 
+  // It's never so narrow as to fail most of the laboratories, since at least half are within it.
+  claim if result is some(found) {
+    2 * counts.count(count => (100 * count - found.median.units).abs() <= found.spread.units)
+      >= counts.size
+  }
+
   if counts.size < min_reports { return none }
-  values = counts.map(count => Hundredths(100 * count))
-  center = median(values)
-  deviation = median(values.map(value => Hundredths((value - center).abs())))
+  center = median(counts.map(count => Hundredths(100 * count)))
+  spread = max(observed_spread(counts, center), sampling_error(center, sown))
+  Consensus { median: Figure.units(center), spread: Figure.units(spread) }
+}
+
+fn observed_spread(counts: [Seeds], center: Hundredths) -> Int {
+  require counts.size > 0
+  claim 2 * counts.count(count => (100 * count - center).abs() <= result) >= counts.size
+  claim 2 * counts.count(count => 14_826 * (100 * count - center).abs() >= 10_000 * result)
+    >= counts.size
+
+  deviation = median(counts.map(count => Hundredths((100 * count - center).abs())))
 
   // The factor 1.4826 turns a median deviation into a standard one, for normally distributed data.
-  observed = deviation * 14_826 / 10_000
-  spread = max(observed, sampling_error(center, sown))
-  Consensus { median: Figure.units(center), spread: Figure.units(spread) }
+  deviation * 14_826 / 10_000
 }
 
 // If most laboratories' counts are within some range, so is the consensus, whatever the rest
@@ -61,6 +74,14 @@ pub proof fn outliers_cannot_widen(counts: [Seeds], sown: Seeds, low: Seeds, hig
   }
 
   outliers_cannot_drag(counts, sown, low, high)
+}
+
+// However closely the laboratories agree, the spread is at least the sampling error.
+pub proof fn spread_allows_for_chance(counts: [Seeds], sown: Seeds, center: Hundredths) {
+  require sown > 0, center <= 100 * sown, every count in counts { count <= sown }
+  claim if find(counts, sown) is some(found) and found.median.units == center {
+    found.spread.units >= sampling_error(center, sown)
+  }
 }
 
 // Chance gives the most when half of the seeds sprout, and then it's √n / 2 for n seeds.
@@ -84,6 +105,11 @@ fn median(values: [Hundredths]) -> Hundredths {
 // Coull do, so that it isn't 0 for a lot in which every seed sprouts, or none does.
 fn sampling_error(center: Hundredths, sown: Seeds) -> Int {
   claim result * result <= 2_500 * sown
+
+  // It's short of the exact figure by less than a hundredth of a seed.
+  claim result >= 0
+    and (result + 1) * (result + 1) * (sown + 4) * (sown + 4)
+      > sown * (center + 200) * (100 * sown - center + 200)
 
   normal = center + 200
   others = 100 * sown - center + 200
