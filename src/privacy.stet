@@ -12,7 +12,7 @@ import ./pair { Pair, Side }
 import ./results { Results }
 import ./rounds { RoundView }
 import ./samples { Samples }
-import ./state { Report, report_key, State }
+import ./state { Entry, Report, report_key, State }
 import ./trays { Tray }
 
 // Every GET route that reads the stored data, and the one write that a laboratory makes to it. Add
@@ -103,5 +103,31 @@ pub fn counts_are_sealed(
   // These are the two replies that read the reports.
   prove if asked is :samples(_) { identical(before, after) }
   prove if asked is :entries(_) { identical(before, after) }
+  proof_only(identical(before, after))
+}
+
+// What's in another laboratory's entry, such as its codes, makes no difference to a laboratory.
+pub fn codes_are_anonymous(
+  edit state: State,
+  viewer: Viewer,
+  asked: Asked,
+  id: Str,
+  lab: Str,
+  other_entry: Entry,
+) -> ProofOnly<Bool> fails nothing {
+  claim result
+
+  if viewer.is_coordinator or viewer.id == lab or not state.entries.has((id, lab)) {
+    return proof_only(true)
+  }
+
+  // These two walk the entries, and a proof can't follow a walk of a table that has changed. The
+  // scenes in access.tests cover them.
+  if asked is :rounds(_) | :entries(_) { return proof_only(true) }
+
+  before = reply(viewer, state, asked)
+  state.entries.put((id, lab), Private(lab, other_entry))
+  after = reply(viewer, state, asked)
+  prove identical(before, after) by { cases asked }
   proof_only(identical(before, after))
 }
