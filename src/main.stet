@@ -29,6 +29,9 @@ claim never uses private_rows.read_as except [
 ]
 
 fn add_routes(edit router: http.Router<Text>) {
+  // A new route that reads has to join the proofs in privacy.stet.
+  claim before http.Router.adds(_, route, _) { route.writes or privacy.covers(route.text) }
+
   accounts.add_routes(edit router)
   labs.add_routes(edit router)
   rounds.add_routes(edit router)

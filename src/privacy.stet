@@ -15,8 +15,14 @@ import ./samples { Samples }
 import ./state { Entry, Report, report_key, State }
 import ./trays { Tray }
 
-// Every GET route that reads the stored data, and the one write that a laboratory makes to it. Add
-// a case for each new one.
+// Every GET route has to be here, and have a case in `Asked` unless it reads nothing.
+pub spec fn covers(route: Str) -> Bool {
+  route is "GET /healthz" | "GET /labs" | "GET /labs/:id" | "GET /labs/:id/history" | "GET /rounds"
+    | "GET /rounds/:id" | "GET /rounds/:id/entries" | "GET /rounds/:id/samples"
+    | "GET /rounds/:id/results"
+}
+
+// Every GET route that reads the stored data, and the one write that a laboratory makes to it.
 pub type Asked =
   | labs(wanted: Wanted)
   | lab(id: Text)
