@@ -1,11 +1,11 @@
 import tasks
-import server/scenarios { anonymous, checkpoint, day, move_clock, TestClient }
+import server/scenarios { anonymous, checkpoint, day, move_clock, TestClient, wait }
 import server/two_worlds
 import ./main
 import ./pair { Pair }
 import ./scenes {
-  check_lot, close_round, coordinator_settings, five_in_a_round, refusal, report, sample_codes,
-  TestLab,
+  add_labs, check_lot, close_round, coordinator_settings, five_in_a_round, ids, log_in, new_round,
+  refusal, report, sample_codes, TestLab,
 }
 
 with scenarios
@@ -46,6 +46,40 @@ test "counts that don't add up are refused, and aren't logged" {
       == 400
     expect lab.put(path, `{"trays":[{"normal":100}]}`).status() == 400
     expect not lab.get("{round}/samples").contains("trays")
+  })
+}
+
+const not_in_a_word = ascii_set_where(c => not c.is_digit() and not c.is_letter() and c != '.')
+
+// Returns what's logged for a report of 40 trays, and for one that's refused for having 39.
+fn logged_for(lab: TestClient, path: Str, tray: Tray) -> Text {
+  since = checkpoint()
+  for (size, status) in [(40, 200), (39, 400)] {
+    body = json.object().put("trays", List.filled(size, tray)).finish()
+    expect lab.put(path, body).status() == status
+  }
+
+  wait(2s)
+  since.log_lines().join("\n")
+}
+
+test "the log has neither a report's counts nor its sample's code" {
+  with_server(() => {
+    coordinator = log_in("coordinator")
+    labs = add_labs(coordinator, 5)
+    request = new_round("Spring", ids(labs))
+      .replace(`"trays":1,"seeds_per_tray":100`, `"trays":40,"seeds_per_tray":1000`)
+    round = "/rounds/" + coordinator.post("/rounds", request).text_at("id")
+    code = sample_codes(labs[0].client, round)[0]
+    tray = Tray { normal: 613, abnormal: 119, ungerminated: 268 }
+    log = logged_for(labs[0].client, "{round}/samples/{code}", tray)
+    expect log.contains("PUT /rounds/:id/samples/:code") and not log.contains(code)
+
+    // A number has to stand by itself, since an id may have any digits in it.
+    words = log.split_in(not_in_a_word).list()
+    for count in [tray.normal, tray.abnormal, tray.ungerminated] {
+      for trays in [1, 39, 40] { expect not words.has("{count * trays}") }
+    }
   })
 }
 
