@@ -174,3 +174,39 @@ test "one report, on either lot of any open round, is enough to refuse a new inv
     expect coordinator.post("/labs/{labs[1].id}/invitation", "").status() == 201
   })
 }
+
+// Follows a list from page to page, and returns this field of each item.
+fn all_pages(client: TestClient, path: Str, limit: Int, field: Str) -> List<Text> {
+  var found = List<Text>(), from = ""
+  loop {
+    page = client.get("{path}?limit={limit}&from={from}")
+    size = page.int_at("items.size")
+    expect size <= limit
+    for at in 0..size {
+      item = page.text_at("items.{at}.{field}")
+      expect not found.has(item)
+      found.push(item)
+    }
+
+    if page.json_at("next") == "null" { return found }
+    from = page.text_at("next")
+  }
+}
+
+test "each paged list gives every item once, in order" {
+  with_server(() => {
+    coordinator = log_in("coordinator")
+    labs = add_labs(coordinator, 5)
+    rounds = ["First", "Second", "Third"].map(title => played(coordinator, labs, title, 90, 70))
+    for at in [1, 2, 0] { expect close_round(coordinator, rounds[at]).status() == 204 }
+
+    for limit in 1..=5 {
+      expect all_pages(coordinator, "/labs", limit, "id") == ids(labs)
+      for client in [coordinator, labs[0].client] {
+        expect all_pages(client, "/rounds", limit, "title") == ["Third", "Second", "First"]
+        expect all_pages(client, "/labs/{labs[0].id}/history", limit, "title")
+          == ["First", "Third", "Second"]
+      }
+    }
+  })
+}

@@ -1,9 +1,10 @@
 import server/scenarios
 import ./main
 import ./scenes {
-  add_labs, check_lot, coordinator_settings, five_in_a_round, ids, log_in, new_round, open_round,
-  refusal,
+  add_labs, check_lot, close_round, coordinator_settings, five_in_a_round, ids, log_in, new_round,
+  open_round, refusal,
 }
+import ./state { Lab }
 
 with scenarios
 
@@ -72,4 +73,33 @@ test "a lot that has passed can still fail, and one that has failed stays failed
     expect coordinator.get(round).text_at("lots.a.uniformity") == "unchecked"
     expect not labs[0].client.get(round).contains("failed")
   })
+}
+
+test "a laboratory is shown the deadline and the sowing as they were set, and the lots at closing" {
+  with_server(() => {
+    coordinator = log_in("coordinator")
+    labs = add_labs(coordinator, 5)
+    request = json.object()
+      .put("title", "Spring")
+      .put("due", "2030-01-01T17:30:00+05:30")
+      .object("lots", json.object().put("a", "wheat").put("b", "barley"))
+      .put("labs", ids(labs))
+      .finish()
+    round = "/rounds/" + coordinator.post("/rounds", request).text_at("id")
+    seen = labs[0].client.get(round)
+    expect seen.text_at("due") == "2030-01-01T12:00:00.000Z"
+    expect seen.json_at("sowing") == `{"trays":4,"seeds_per_tray":100}`
+
+    for lot in ["a", "b"] { _ = check_lot(coordinator, round, lot, false) }
+    expect close_round(coordinator, round).status() == 204
+    expect labs[0].client.get(round).json_at("lots.b") == `{"name":"barley","uniformity":"failed"}`
+  })
+}
+
+test "a round can have 1,000 laboratories, and no more" {
+  var state = State {}
+  labs = List.filled_by(1_001, at => "lab{at}")
+  for lab in labs { state.labs.put(lab, Private(lab, Lab { name: lab })) }
+  check_labs(state, labs[..1_000])
+  expect check_labs(state, labs) fails error.Error { status: 400, .. }
 }
