@@ -42,7 +42,9 @@ pub fn Viewer.step(self, lab: Str, stored: Private<Step>) -> Step {
 }
 
 pub fn Viewer.standing(self, state: State, lab: Str) -> Standing {
-  stored = state.history.get((lab, state.history.count_under(lab))) else return Standing {}
+  rounds = state.history.count_under(lab)
+  if rounds == 0 { return Standing {} }
+  stored = state.history.get((lab, rounds)) else panic("a history is numbered from 1, with no gaps")
   @step(lab, stored).standing
 }
 
