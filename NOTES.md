@@ -6,7 +6,22 @@ SPEC.md leaves these open. Each says what the service does until the owner decid
 - **What is the uniformity check?** The coordinator makes it outside the service, and records only
   that the lot passed or failed. A round can't close until both of its lots have a verdict.
 - **What if a lot is found to be uneven after its round has closed?** Closing is final, so the round
-  stands. Otherwise a coordinator could drop a lot after seeing whom it hurts.
+  stands, and so does a probation that came of it. That's so even if the pass was recorded by mistake.
+  The alternative is to strike the lot and work out the standings again, but then a coordinator could
+  drop a lot after seeing whom it hurts.
+- **Where does bias end and scatter begin?** README.md has the rule. It leans toward `erratic` when
+  just one sample misses, and toward a bias when both do: scores of -3.13 and -1.51 are `erratic`,
+  while -2.19 and -13.01 are `reads_low`. Two scores of -1.9 are `on_target`, in however many rounds.
+  The alternative is to judge the published `bias` and `scatter` each against a limit of its own.
+  Grades and patterns are worked out from the saved scores as they're shown, so a change to either rule
+  has to leave closed rounds on the old one.
+- **What if someone else gets into a laboratory's account?** Once they've reported, the laboratory
+  can't be invited again until that round closes, and their counts are scored even if it's excused.
+  A laboratory that loses its password after reporting waits too, and needs an excuse for the rest.
+  The alternative is a new invitation that discards the sealed reports, which lets a coordinator
+  remove any laboratory's.
+- **How is a coordinator replaced?** Starting with a new `COORDINATOR_NAME` adds a second one, and the
+  first keeps their access. Nobody can be removed or suspended, which would take a new route.
 - **What is scored?** Only the number of normal seedlings, which is what a germination certificate
   gives. The other two counts are published beside it.
 - **How many pairs does a round have?** One: a portion of lot A and a portion of lot B.
@@ -28,7 +43,8 @@ SPEC.md leaves these open. Each says what the service does until the owner decid
 ## Other rules
 - A round has 5 to 1,000 laboratories, and a sample has up to 40 trays of up to 1,000 seeds. Its
   laboratories, lots, deadline and sowing are fixed when it opens.
-- A lot is issued in one round only. Names that differ only in case or outer spaces are the same lot.
+- A lot is issued in one round only, even if that round is abandoned. Names that differ only in case
+  or outer spaces are the same lot.
 - A lot that passed can be failed until closing. A failure can't be taken back.
 - Until closing, a laboratory isn't told the lots' names or verdicts, or which sample is from which.
 - A laboratory can replace a report until the deadline, or until closing if that comes first.
@@ -42,6 +58,7 @@ SPEC.md leaves these open. Each says what the service does until the owner decid
   laboratory still takes part, and its counts still go into the consensus.
 - A failed lot's counts are published with the rest, unscored.
 - Figures are cut to two decimal places, toward zero, and the limits apply to the figures shown.
+- A laboratory's name is its login. It has up to 64 bytes of UTF-8, with no slash or outer spaces.
 - An invitation works once, for a week. Registering the same name again replaces an unused one.
 - Whoever holds an invitation can act as that laboratory, so the coordinator is trusted to hand it
   over. Inviting a laboratory again is refused while it has a report in an open round.

@@ -11,8 +11,8 @@ is erratic, and moves each laboratory's standing. NOTES.md has the rules and the
     COORDINATOR_NAME=coordinator COORDINATOR_PASSWORD='a long secret' tmp/main
 
 It listens on `HOST` and `PORT` (127.0.0.1:8080), and keeps its data in the folder `DATA` (data/).
-The coordinator's account is made at the first start. If it's called by a host name, list that in
-`HOSTS`.
+The coordinator's account is made at the first start, and changing `COORDINATOR_PASSWORD` later has no
+effect on it, so use `PUT /password`. If the service is called by a host name, list that in `HOSTS`.
 
 This plays a whole round, with curl and jq:
 
@@ -115,10 +115,17 @@ request is accepted, or how a reply is spelled in JSON. Both of those are only t
 - Outcomes are saved only at closing, and after that the round, its entries and its outcomes never
   change.
 
+**Proved of the functions that save a request.** That each route passes on what it was sent is only
+tested:
+- A report is saved as it was given, under the lot that the coordinator's list has for its code.
+- A uniformity verdict is saved as it was given, and for that lot alone.
+
 **Proved of the scoring:**
 - If more than half of the counts lie in some range, then whatever the rest are, the median lies in
   it too, and the spread is at most 1.4826 times its width or √n / 2 for n seeds sown, whichever is
-  more. The spread's exact value is only tested, and so is that it's never below the sampling error.
+  more.
+- At least half of the counts are within one spread of the median, and the spread is never below the
+  sampling error, cut to two places. Its exact value is only tested.
 - A score is the distance from the median in spreads, rounded toward zero.
 - A round is poor exactly when a sample scores 3 or more either way, or is marked as missing. With two
   scores, it's satisfactory exactly when both are within 2. If one sample is excused or doesn't count,
@@ -135,11 +142,14 @@ real caller to one, and sends what it returns, is only tested:
 - The counts in a saved report make no difference to anyone but its laboratory, not even to the
   coordinator. Others see only the totals that closing copies into the outcomes.
 - Until closing, the lots' names and verdicts make no difference to a laboratory. Its samples are
-  listed in the order of their codes, without their lots.
+  listed in the order of their codes, and neither that list nor a report's receipt has their lots.
+  After closing, the list has each one's real lot.
+- Which codes another laboratory has makes no difference to a laboratory. For the list of rounds, and
+  the coordinator's list of entries, that's only tested.
 
-The last two compare every GET's reply or refusal, and whether a report is refused and why, before and
-after the secret is changed (src/privacy.stet). They say nothing of timing, of the log, or of the other
-routes that write. Tests that play a scene twice compare the replies of those too.
+The last three compare every GET's reply or refusal, and whether a report is refused and why, before
+and after the secret is changed (src/privacy.stet). They say nothing of timing, of the log, or of
+the other routes that write. Tests that play a scene twice compare the replies of those too.
 
 **Proved of the codes:** after its prefix, each character is a fresh random draw, and the function that
 enters a laboratory in a round saves its codes just as they were drawn.
@@ -148,8 +158,9 @@ enters a laboratory in a round saves its codes just as they were drawn.
 lot is issued twice.
 
 **Only tested:**
-- That no reply tells a laboratory whose a code is or who else took part, and that nothing in a code
-  or in its place in the results follows a laboratory from round to round.
+- That no reply tells a laboratory who else took part, or anything from another's history, and that
+  nothing in a code or in its place in the results follows a laboratory from round to round.
+- That a report's counts and its sample's code stay out of the log.
 - That no invitation, new or replaced, leads to a report that's already sealed.
 - That whole rounds, from the requests to the published JSON, agree with the plain model in
   src/model.tests.
