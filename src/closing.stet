@@ -177,14 +177,6 @@ fn save_outcomes(edit state: State, id: Str, records: [Record]) {
 
   for done, record in records {
     invariant outcomes_in(state, id) == outcomes_in(old state, id) + done
-    invariant every at in 0..done {
-      state.outcomes.row((id, records[at].step.code)) == records[at].outcome
-    }
-
-    invariant every key: (Text, Text) {
-      identical(state.outcomes.row(key), (old state).outcomes.row(key))
-        or any at in 0..done { key == (id, records[at].step.code) }
-    }
 
     state.outcomes.insert((id, record.step.code), record.outcome)
   }

@@ -116,7 +116,7 @@ fn sampling_error(center: Hundredths, sown: Seeds) -> Int {
 
   // The two have a fixed sum, so their product is largest when they're equal.
   prove (normal - others) * (normal - others) >= 0
-  prove normal * others <= 2_500 * (sown + 4) * (sown + 4)
+  prove normal * others <= 2_500 * (sown + 4) * (sown + 4)  // This is the square of half the sum.
   variance = sown * normal * others / ((sown + 4) * (sown + 4))
   prove variance <= 2_500 * sown
   variance.isqrt()

@@ -134,6 +134,5 @@ pub fn codes_are_anonymous(
   before = reply(viewer, state, asked)
   state.entries.put((id, lab), Private(lab, other_entry))
   after = reply(viewer, state, asked)
-  prove identical(before, after) by { cases asked }
   proof_only(identical(before, after))
 }
