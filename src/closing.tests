@@ -2,10 +2,10 @@ import json
 import random { Rng }
 import server/scenarios { day, move_clock, TestClient }
 import ./main
-import ./model { Counts, ModelRound, Part }
+import ./model { Counts, ModelRound, Part, Published }
 import ./scenes {
-  add_labs, check_lot, close_round, coordinator_settings, excuse, five_in_a_round, ids, log_in,
-  new_round, open_round, pass_lots, report_all, TestLab,
+  add_labs, check_lot, close_round, coordinator_settings, excuse, fail_late, five_in_a_round, ids,
+  log_in, new_round, open_round, pass_lots, report_all, TestLab,
 }
 
 with scenarios
@@ -75,8 +75,8 @@ fn take_part(edit rng: Rng, coordinator: TestClient, round: Str, at: Int, lab: T
 }
 
 // A round that's ready to close, once it's overdue. `members` are places in the list of
-// laboratories.
-data Played { path: Text, members: List<Int>, round: ModelRound }
+// laboratories. `round` takes in the lots that fail after closing, and `at_closing` doesn't.
+data Played { path: Text, members: List<Int>, round: ModelRound, at_closing: ModelRound }
 
 fn play(edit rng: Rng, coordinator: TestClient, labs: [TestLab], title: Str) -> Played {
   var members = List.filled_by(labs.size, at => at)
@@ -96,11 +96,75 @@ fn play(edit rng: Rng, coordinator: TestClient, labs: [TestLab], title: Str) -> 
     expect check_lot(coordinator, path, lot, passed[side]).status() == 200
   }
 
-  Played { path, members, round: ModelRound { sown: 150, passed, parts } }
+  round = ModelRound { sown: 150, passed, parts }
+  Played { path, members, round, at_closing: round }
+}
+
+// What a laboratory's history should have for one round.
+data Past { path: Text, outcome: Published, grade_at_closing: Text }
+
+// Compares a closed round's results with the model, and returns each member's part in it.
+fn check_results(coordinator: TestClient, labs: [TestLab], played: Played) -> List<Past> {
+  Played { path, members, round, at_closing } = played
+  results = labs[members[0]].client.get("{path}/results")
+  expect results.int_at("seeds_sown") == 150 and results.int_at("labs.size") == members.size
+  for side, lot in lots {
+    published = json.parse(results.json_at("lots.{lot}"))
+    expect (published.root().get("consensus").map(found => found.json()) else "null")
+      == model.consensus_json(round, side)
+    expect (published.root().get("late_failure") is none)
+      == (round.passed[side] == at_closing.passed[side])
+  }
+
+  entries = coordinator.get("{path}/entries")
+  codes = List.filled_by(members.size, at => entries.text_at("entries.{at}.lab_code"))
+  List.filled_by(members.size, at => {
+    (part, code) = (round.parts[at], codes[at])
+    outcome = model.outcome(round, part, code)
+    expect results.json_at("labs.{codes.count(other => other < code)}") == json.encode(outcome)
+    expect labs[members[at]].client.get("{path}/results").text_at("your_code") == code
+    Past { path, outcome, grade_at_closing: model.outcome(at_closing, part, code).grade }
+  })
+}
+
+fn is_no_worse(standing_json: Str, than_json: Str) -> Bool {
+  [standing, than] =
+    [standing_json, than_json].map(text => json.decode<Standing>(text)) else panic("there are two")
+  Int(standing.status) <= Int(than.status) and standing.rounds_to_clear <= than.rounds_to_clear
+}
+
+// `expected` has the laboratory's rounds in the order that they closed.
+fn check_history(lab: TestLab, expected: [Past]) {
+  grades = expected.map(past => model.counted(past.grade_at_closing, past.outcome.grade))
+  grades_at_closing = expected.map(past => copy past.grade_at_closing)
+  expect lab.client.get("/labs/{lab.id}").json_at("standing") == model.standing_json(grades)
+
+  history = lab.client.get("/labs/{lab.id}/history")
+  expect history.int_at("items.size") == expected.size
+  for at, past in expected {
+    item = "items.{expected.size - 1 - at}"
+    expect "/rounds/" + history.text_at("{item}.round") == past.path
+    expect history.json_at("{item}.outcome") == json.encode(past.outcome)
+    standing = history.json_at("{item}.standing")
+    expect standing == model.standing_json(grades[..at + 1])
+    expect is_no_worse(standing, model.standing_json(grades_at_closing[..at + 1]))
+  }
+}
+
+// This takes in the laboratories that weren't in any of the rounds.
+fn check_all(coordinator: TestClient, labs: [TestLab], closed: [Played]) {
+  var histories = List.filled(labs.size, List<Past>())
+  for played in closed {
+    for at, past in check_results(coordinator, labs, played) {
+      histories[played.members[at]].push(past)
+    }
+  }
+
+  for member, lab in labs { check_history(lab, histories[member]) }
 }
 
 test "what's published, and every history, agrees with a plain model" (seed: u64) {
-  set_time_limit(120s)
+  set_time_limit(5m)
   with_server(() => {
     var rng = random.new(seed)
     coordinator = log_in("coordinator")
@@ -110,38 +174,16 @@ test "what's published, and every history, agrees with a plain model" (seed: u64
 
     // They close in any order.
     rng.shuffle(edit rounds)
-    var grades = List.filled(labs.size, List<Text>())
-    for Played { path, members, round } in rounds {
-      expect close_round(coordinator, path).status() == 204
-      results = labs[members[0]].client.get("{path}/results")
-      expect results.int_at("seeds_sown") == 150 and results.int_at("labs.size") == members.size
-      for side, lot in lots {
-        published = json.parse(results.json_at("lots.{lot}"))
-        expect (published.root().get("consensus").map(found => found.json()) else "null")
-          == model.consensus_json(round, side)
-      }
+    for closed in 1..=rounds.size {
+      expect close_round(coordinator, rounds[closed - 1].path).status() == 204
+      check_all(coordinator, labs, rounds[..closed])
 
-      entries = coordinator.get("{path}/entries")
-      codes = List.filled_by(members.size, at => entries.text_at("entries.{at}.lab_code"))
-      for at, member in members {
-        lab = labs[member]
-        expected = model.outcome(round, round.parts[at], codes[at])
-        expect results.json_at("labs.{codes.count(code => code < codes[at])}")
-          == json.encode(expected)
-        expect lab.client.get("{path}/results").text_at("your_code") == codes[at]
-
-        grades[member].push(expected.grade)
-        past = lab.client.get("/labs/{lab.id}/history")
-        expect past.int_at("items.size") == grades[member].size
-        expect "/rounds/" + past.text_at("items.0.round") == path
-        expect past.json_at("items.0.outcome") == json.encode(expected)
-        expect past.json_at("items.0.standing") == model.standing_json(grades[member])
-      }
-
-      // This takes in the laboratories that weren't in the round.
-      for member, lab in labs {
-        expect lab.client.get("/labs/{lab.id}").json_at("standing")
-          == model.standing_json(grades[member])
+      // Any lot of a closed round can fail at any time. It then reads as if it had never passed.
+      for _ in 0..rng.below(3) {
+        (at, side) = (rng.below(closed), rng.below(2))
+        expect fail_late(coordinator, rounds[at].path, lots[side]).status() == 200
+        rounds[at].round.passed[side] = false
+        check_all(coordinator, labs, rounds[..closed])
       }
     }
   })

@@ -1,9 +1,8 @@
-import json
 import server/scenarios { kill, Reply, start, TestClient }
 import ./main
 import ./scenes {
-  add_labs, close_round, coordinator_settings, ids, log_in, open_round, pass_lots, report_all,
-  TestLab,
+  add_labs, close_round, coordinator_settings, fail_late, ids, log_in, open_round, pass_lots,
+  report_all, TestLab,
 }
 
 with scenarios
@@ -40,11 +39,6 @@ fn Ring.play(self, title: Str, a: Int, b: Int) -> Text {
   round
 }
 
-fn Ring.fail_late(self, round: Str, lot: Str, reason: Str = "Pass entered by mistake") -> Reply {
-  verdict = json.object().put("passed", false).put("reason", reason).finish()
-  @coordinator.put("{round}/lots/{lot}/uniformity", verdict)
-}
-
 fn Ring.history(self) -> Reply { @central().client.get("/labs/{@central().id}/history") }
 
 // A standing as in "warned 2", which is with two rounds to clear.
@@ -68,7 +62,7 @@ test "a lot that fails after closing no longer counts, and the probation that it
     central = ring.central().client
     second_results = central.get("{second}/results").body
 
-    failed = ring.fail_late(first, "a")
+    failed = fail_late(ring.coordinator, first, "a")
     expect failed.status() == 200
     if each(false, true) {
       kill()

@@ -87,6 +87,12 @@ pub fn outcome(round: ModelRound, part: Part, code: Str) -> Published {
   Published { code, grade: grade else "ungraded", diagnosis, samples: Samples { a, b } }
 }
 
+// The grade that goes toward a standing. A round that late failures have left ungraded still counts
+// for a laboratory that passed it.
+pub fn counted(at_closing: Str, now: Str) -> Text {
+  if now == "ungraded" and at_closing is "satisfactory" | "questionable" { at_closing } else { now }
+}
+
 // The standing of a laboratory that has had these grades, oldest first. It looks back as far as the
 // last two passes in a row.
 pub fn standing_json(grades: [Text]) -> Text {

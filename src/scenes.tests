@@ -85,6 +85,16 @@ pub fn check_lot(coordinator: TestClient, round: Str, lot: Str, passed: Bool) ->
   coordinator.put("{round}/lots/{lot}/uniformity", json.object().put("passed", passed).finish())
 }
 
+pub fn fail_late(
+  coordinator: TestClient,
+  round: Str,
+  lot: Str,
+  reason: Str = "Pass entered by mistake",
+) -> Reply {
+  verdict = json.object().put("passed", false).put("reason", reason).finish()
+  coordinator.put("{round}/lots/{lot}/uniformity", verdict)
+}
+
 pub fn excuse(coordinator: TestClient, round: Str, lab: TestLab, is_excused: Bool = true) -> Reply {
   coordinator.put(
     "{round}/entries/{lab.id}/excused",
