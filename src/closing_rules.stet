@@ -9,7 +9,7 @@ part of state
 inline fn all_closings(before: State, after: State, holds: fn(Text, Round) -> Bool) -> Bool {
   after.rounds.all_changes(before.rounds, (id, _, new_round) => {
     round = new_round else return true
-    round.closed_at is none or holds(id, round)
+    round.closed_at is none or before.is_closed(id) or holds(id, round)
   })
 }
 

@@ -73,15 +73,19 @@ pub fn reply_to_history(viewer: Viewer, state: State, id: Str, wanted: Wanted) -
     step = viewer.step(id, stored)
     outcome =
       state.outcomes.get((step.round_id, step.code)) else panic("a step is saved with its outcome")
-    (step, results.view(step.code, outcome))
+    (step, outcome)
   })
 
   // The rounds are read outside the walk, where privacy.stet's proof can follow that.
-  items = page.items.map(((step, outcome)) => PastRound {
-    round: step.round_id,
-    title: viewer.round(state, step.round_id).title,
-    outcome,
-    standing: step.standing,
+  items = page.items.map(((step, outcome)) => {
+    round = viewer.round(state, step.round_id)
+    if not round.is_closed() { panic("a step is saved as its round closes") }
+    PastRound {
+      round: step.round_id,
+      title: round.title,
+      outcome: results.view(round, step.code, outcome),
+      standing: step.standing,
+    }
   })
 
   Page { items, next: page.next }

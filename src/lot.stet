@@ -10,12 +10,18 @@ pub type Label = Text
 
 pub type Uniformity = unchecked | passed | failed
 
+// When and why a lot was failed after its round had closed.
+pub data LateFailure is Json { at: Moment, reason: Label }
+
 // A lot is given its consensus at closing, if it passed its check and has enough reports.
 pub data Lot is Json {
   name: Label,
   uniformity: Uniformity = :unchecked,
   consensus: Consensus? = none,
-} where consensus is none or uniformity is :passed
+  late_failure: LateFailure? = none,
+}
+  where (consensus is none or uniformity is :passed)
+    and (late_failure is none or uniformity is :failed)
 
 // Takes each reported count of normal seedlings.
 pub fn Lot.settled(self, counts: [Seeds], sown: Seeds) -> Lot {

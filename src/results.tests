@@ -115,7 +115,7 @@ test "closing waits for both checks, and for a missing report until it's excused
   })
 }
 
-test "a closed round refuses every change" {
+test "a closed round refuses a report, a pass, an excuse and a second closing" {
   with_server(() => {
     (coordinator, labs, round) = five_in_a_round()
     report_all(coordinator, round, labs, agreeing)
@@ -124,7 +124,7 @@ test "a closed round refuses every change" {
 
     lab = labs[0].client
     expect refusal(report(lab, round, sample_codes(lab, round)[0], 50)) == "409 closed"
-    expect refusal(check_lot(coordinator, round, "a", false)) == "409 closed"
+    expect refusal(check_lot(coordinator, round, "a", true)) == "409 closed"
     expect refusal(excuse(coordinator, round, labs[0])) == "409 closed"
     expect refusal(close_round(coordinator, round)) == "409 closed"
   })
@@ -148,6 +148,8 @@ test "a correction or a failed check that races with closing is either scored or
     samples = own_outcome(labs[0], round).samples
     expect closed == 204
     expect (corrected, samples.a.counts?.normal) is (200, some(50)) | (409, some(88))
-    expect (failed, samples.b.mark[..]) is (200, "not_counted") | (409, "satisfactory")
+
+    // After closing, the failure would need a reason.
+    expect (failed, samples.b.mark[..]) is (200, "not_counted") | (400, "satisfactory")
   })
 }

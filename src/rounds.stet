@@ -8,7 +8,8 @@ import server/verbs { Verbs }
 import ./access { Viewer }
 import ./codes
 import ./consensus { min_reports }
-import ./lot { Label, Lot }
+import ./late_failure
+import ./lot { Label, LateFailure, Lot }
 import ./paging { Page, Wanted }
 import ./pair { Pair, Side }
 import ./round { Round }
@@ -121,7 +122,9 @@ pub fn reply_to_show(viewer: Viewer, state: State, id: Str) -> RoundView {
   view(viewer, id, viewer.round(state, id))
 }
 
-data Verdict is Json { passed: Bool }
+// A reason goes with a failure after closing, and with nothing else.
+data Verdict { passed: Bool, reason: Label? }
+Verdict is Json { null_is_none = false }
 
 fn record_uniformity(
   coordinator: Staff<Text>,
@@ -132,17 +135,23 @@ fn record_uniformity(
 ) -> Response {
   database.write(request, coordinator, (state, tx) => {
     viewer = access.writer_for(tx)
-    round = save_verdict(viewer, edit state, id, lot, verdict.passed)
+    round = if viewer.round(state, id).is_closed() and not verdict.passed {
+      reason = error.check_field("reason", verdict.reason, "is needed once the round is closed")
+      late_failure.save(viewer, edit state, id, lot, LateFailure { at: tx.now, reason })
+    } else {
+      save_verdict(viewer, edit state, id, lot, verdict)
+    }
+
     http.json_of(200, view(viewer, id, round))
   })
 }
 
 // Returns the round as it now is.
-fn save_verdict(viewer: Viewer, edit state: State, id: Str, lot: Side, passed: Bool) -> Round {
+fn save_verdict(viewer: Viewer, edit state: State, id: Str, lot: Side, verdict: Verdict) -> Round {
   // The verdict is saved as it was given, and for that lot alone.
   claim if succeeds {
     state.rounds.row(id) == result
-      and result.lots.at(lot).uniformity == if passed { :passed } else { :failed }
+      and result.lots.at(lot).uniformity == if verdict.passed { :passed } else { :failed }
       and every other: Side {
         other == lot or (old state).rounds.row(id)?.lots.at(other) == result.lots.at(other)
       }
@@ -150,13 +159,14 @@ fn save_verdict(viewer: Viewer, edit state: State, id: Str, lot: Side, passed: B
 
   var round = viewer.round(state, id)
   round.check_open()
+  error.check(verdict.reason is none, "a verdict has no reason until the round is closed")
 
   // Otherwise a lot could be checked again and again until it passed.
-  if passed and round.lots.at(lot).uniformity is :failed {
+  if verdict.passed and round.lots.at(lot).uniformity is :failed {
     fail error.conflict("the lot has already failed its check", code: "lot_failed")
   }
 
-  round.lots.at(lot).uniformity = if passed { :passed } else { :failed }
+  round.lots.at(lot).uniformity = if verdict.passed { :passed } else { :failed }
   state.rounds.put(id, round)
   round
 }

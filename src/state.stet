@@ -1,5 +1,5 @@
 // The stored data, and the rules that every change to it has to follow.
-part closing_rules
+part closing_rules, late_failure_rules
 
 import unicode
 import server/private_rows { Private }
@@ -34,7 +34,8 @@ pub fn report_key(round_id: Str, lab: Str, side: Side) -> (Text, Text, Text) {
   (round_id, lab, side.name)
 }
 
-// What a laboratory found in a closed round, and how that was marked.
+// What a laboratory found in a closed round, and how that was marked at closing. To show or
+// count the marks, go through `Round.marks_now`.
 pub data Outcome { counts: Pair<Totals?>, marks: Pair<Mark> }
 
 // One round in a laboratory's history: the key of its outcome, and the standing that it led to.
@@ -63,6 +64,14 @@ pub EntryIndexes is store.Indexes<(Text, Text), Private<Entry>> {
   }
 }
 
+pub data StepIndexes { round: store.Index<Text> }
+
+pub StepIndexes is store.Indexes<(Text, Int), Private<Step>> {
+  fn add_keys(edit self, _key: (Text, Int), stored: Private<Step>) {
+    @round.add(stored.read_for_index(@round).round_id)
+  }
+}
+
 // A laboratory's id is that of its account. Its rows are `Private`, with that id as their owner,
 // so a route can only look inside one through access.stet.
 pub type State {
@@ -81,7 +90,7 @@ pub type State {
   pub outcomes: store.Table<(Text, Text), Outcome> = store.Table(),
 
   // By laboratory and a number, which counts its rounds from 1 in the order that they closed.
-  pub history: store.Table<(Text, Int), Private<Step>> = store.Table(),
+  pub history: store.Table<(Text, Int), Private<Step>, store.InMemory, StepIndexes> = store.Table(),
 }
 
 pub State is store.Tables
@@ -183,17 +192,34 @@ pub State is saved_state.Stored {
     kept_trays_add_up = tx.keeps_rule("every tray adds up to the seeds sown", trays_add_up)
     proved require kept_trays_add_up
 
-    closing_is_final = rounds.all_changes(before.rounds, (id, _, _) => not before.is_closed(id))
+    closed_rounds_only_fail = rounds.all_changes(before.rounds, (id, old_round, new_round) => {
+      not before.is_closed(id)
+        or (old_round is some(was)
+          and new_round is some(round)
+          and only_fails_late(was, round, tx.now))
+    })
+
+    closing_is_final = closed_rounds_only_fail
       and entries.all_changes(before.entries, ((id, _), _, _) => not before.is_closed(id))
       and outcomes.all_changes(
         before.outcomes,
         ((id, _), _, _) => not before.is_closed(id) and after.is_closed(id),
       )
     kept_closing_is_final = tx.keeps_rule(
-      "outcomes appear at closing, and a closed round never changes",
+      "outcomes appear at closing, and a closed round changes only by a late failure",
       closing_is_final,
     )
     proved require kept_closing_is_final
+
+    late_only_when_closed = rounds.all_changes(before.rounds, (id, old_round, new_round) => {
+      before.is_closed(id)
+        or (new_round?.lots.a.late_failure == old_round?.lots.a.late_failure
+          and new_round?.lots.b.late_failure == old_round?.lots.b.late_failure)
+    })
+
+    kept_late_only_when_closed =
+      tx.keeps_rule("only a failure after closing is marked as late", late_only_when_closed)
+    proved require kept_late_only_when_closed
 
     members_are_fixed = entries.all_changes(before.entries, ((id, _), old_entry, _) => {
       old_entry is not none or not before.rounds.has(id)
@@ -234,14 +260,30 @@ pub State is saved_state.Stored {
     proved require kept_only_uniform_lots_count
 
     standing_follows_grades = history.all_changes(before.history, ((lab, number), old_step, _) => {
-      old_step is none and after.step_follows_grade(before, lab, number)
+      if old_step is none {
+        after.step_follows_grade(before, lab, number)
+      } else {
+        after.step_is_corrected(before, lab, number)
+      }
     })
 
-    kept_standing_follows_grades = tx.keeps_rule(
-      "a standing moves only at closing, by the laboratory's own grade",
-      standing_follows_grades,
-    )
+    kept_standing_follows_grades =
+      tx.keeps_rule("a standing moves only by the laboratory's own grades", standing_follows_grades)
     proved require kept_standing_follows_grades
+
+    late_failures_reach_standings = rounds.all_changes(before.rounds, (id, _, _) => {
+      not before.is_closed(id)
+        or history
+          .all_with_key(it => it.round, id)
+          .keys()
+          .all(((lab, number)) => { after.step_is_up_to_date(lab, number) })
+    })
+
+    kept_late_failures_reach_standings = tx.keeps_rule(
+      "a late failure corrects the standing of each laboratory in the round",
+      late_failures_reach_standings,
+    )
+    proved require kept_late_failures_reach_standings
 
     every_report_counts = all_closings(before, after, (id, round) => {
       after.has_consensus_of_all(id, round.sowing, round.lots.a, :a)

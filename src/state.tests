@@ -171,8 +171,8 @@ fn State.add_step(edit self, lab: Str, standing: Standing) {
 const neither = Pair<Mark> { a: :not_counted, b: :not_counted }
 const warned = Standing {}.after(:poor)
 
-test "outcomes appear at closing, and a closed round never changes" {
-  rule = "outcomes appear at closing, and a closed round never changes"
+test "outcomes appear at closing, and a closed round changes only by a late failure" {
+  rule = "outcomes appear at closing, and a closed round changes only by a late failure"
   var before = with_due_round()
   expect broken(before, state => {
     state.close()
@@ -201,8 +201,8 @@ test "only a lot that passed its check counts" {
   }) == rule
 }
 
-test "a standing moves only at closing, by the laboratory's own grade" {
-  rule = "a standing moves only at closing, by the laboratory's own grade"
+test "a standing moves only by the laboratory's own grades" {
+  rule = "a standing moves only by the laboratory's own grades"
   var before = with_due_round()
   before.change_round(round => round.lots.a.uniformity = :passed)
   poor = Pair<Mark> { a: :missing, b: :not_counted }
