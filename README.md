@@ -3,7 +3,7 @@
 An HTTP service that compares laboratories' sealed results on matching seed samples. A coordinator
 opens a round on two seed lots, and each laboratory gets a coded sample of each and reports its
 counts in private. Closing the round scores everyone against a consensus, says who is biased and who
-is erratic, and moves each laboratory's standing. NOTES.md has the rules and the open questions.
+is erratic, and moves each laboratory's standing. NOTES.md has the rules.
 
 ## Running it
 
@@ -13,6 +13,10 @@ is erratic, and moves each laboratory's standing. NOTES.md has the rules and the
 It listens on `HOST` and `PORT` (127.0.0.1:8080), and keeps its data in the folder `DATA` (data/).
 The coordinator's account is made at the first start, and changing `COORDINATOR_PASSWORD` later has no
 effect on it, so use `PUT /password`. If the service is called by a host name, list that in `HOSTS`.
+
+No route removes a coordinator. A successor takes over the account and changes its password, which
+ends its other sessions. Starting with a new `COORDINATOR_NAME` only adds a second coordinator, and the
+first keeps their access.
 
 This plays a whole round, with curl and jq:
 
@@ -72,7 +76,7 @@ which is the last page's `next`.
 | `GET /rounds`, `GET /rounds/:id` | Both | The rounds, paged, or one of them |
 | `GET /rounds/:id/entries` | Coordinator | Whose codes are whose, which lot goes in each packet, and who has reported |
 | `PUT /rounds/:id/entries/:lab/excused` | Coordinator | `{is_excused}`, as when a parcel is lost |
-| `PUT /rounds/:id/lots/:lot/uniformity` | Coordinator | `{passed}`, for lot `a` or `b` |
+| `PUT /rounds/:id/lots/:lot/uniformity` | Coordinator | `{passed}`, for lot `a` or `b`. After closing, only `{passed: false, reason}` |
 | `GET /rounds/:id/samples` | Laboratory | Its codes and its own reports |
 | `PUT /rounds/:id/samples/:code` | Laboratory | Reports `{trays: [{normal, abnormal, ungerminated}]}` |
 | `POST /rounds/:id/close` | Coordinator | Unseals and scores the round |
@@ -93,6 +97,11 @@ A laboratory gets 404 for another laboratory, and for a round that it isn't in.
   it's `erratic`. `bias` is the mean of the two scores, and `scatter` is half of the gap.
 - **Standing.** A poor round takes a laboratory from `clear` to `warned`, and another to `probation`.
   Two graded rounds in a row that aren't poor clear either.
+- **Late failure.** A lot can be failed after closing, with a `reason` of 1 to 200 characters that
+  isn't blank. The round then reads as if the lot had failed before closing, except that the lot shows
+  `late_failure: {at, reason}`. Each laboratory's standings are worked out again from that round on. If
+  the round is now `ungraded`, it still counts as one that isn't poor for those who were satisfactory
+  or questionable at closing, and is skipped for the rest.
 
 ## What's proved, and what isn't
 

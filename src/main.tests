@@ -1,7 +1,8 @@
 // Scenes for accounts, and the searches that try every route.
+import json
 import server/access_test { Customer }
 import server/request_search
-import server/scenarios { anonymous, day, wait }
+import server/scenarios { anonymous, day, kill, start, wait }
 import ./scenes {
   add_lab, check_lot, close_round, coordinator_settings, join, log_in, open_round, register, report,
   sample_codes,
@@ -47,6 +48,22 @@ test "a laboratory can change its password" {
       == 401
     expect anonymous().post("/login", `{"name":"north","password":"a better password"}`).status()
       == 200
+  })
+}
+
+test "a successor shuts out the last coordinator by changing the password, even over a restart" {
+  with_server(() => {
+    predecessor = log_in("coordinator")
+    change = `{"old_password":"coordinator password","new_password":"the successor's own"}`
+    expect log_in("coordinator").put("/password", change).status() == 200
+    kill()
+    start([])
+
+    expect predecessor.get("/labs").status() == 401
+    for (password, status) in [("coordinator password", 401), ("the successor's own", 200)] {
+      login = json.object().put("name", "coordinator").put("password", password).finish()
+      expect anonymous().post("/login", login).status() == status
+    }
   })
 }
 
