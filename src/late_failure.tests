@@ -1,8 +1,10 @@
-import server/scenarios { kill, Reply, start, TestClient }
+import tasks
+import time
+import server/scenarios { day, kill, Reply, move_clock, start, TestClient }
 import ./main
 import ./scenes {
-  add_labs, close_round, coordinator_settings, fail_late, ids, log_in, open_round, pass_lots,
-  report_all, TestLab,
+  add_labs, check_lot, close_round, coordinator_settings, excuse, fail_late, ids, log_in,
+  open_round, pass_lots, refusal, report_all, TestLab,
 }
 
 with scenarios
@@ -92,5 +94,186 @@ test "a lot that fails after closing no longer counts, and the probation that it
     expect ring.standings() == ["clear 0", "warned 2"]
     expect standing_at(ring.coordinator.get("/labs"), "items.4.standing") == "warned 2"
     expect central.get("{second}/results").body == second_results
+  })
+}
+
+// Central's grade in the round that closed last.
+fn Ring.last_grade(self) -> Text { @history().text_at("items.0.outcome.grade") }
+
+test "a poor round whose lots both fail late is skipped, whichever fails first" {
+  with_server(() => {
+    ring = Ring()
+    _ = ring.play("First", 74, 74)
+    second = ring.play("Second", 74, 90)
+    (one, other, grade, standing) =
+      each(("a", "b", "satisfactory", "warned 1"), ("b", "a", "poor", "probation 2"))
+    expect fail_late(ring.coordinator, second, one).status() == 200
+    expect ring.last_grade() == grade and ring.standings() == ["warned 2", standing]
+    expect fail_late(ring.coordinator, second, other).status() == 200
+    expect ring.last_grade() == "ungraded" and ring.standings() == ["warned 2", "warned 2"]
+  })
+}
+
+test "a pass still counts after both of its lots fail late" {
+  with_server(() => {
+    ring = Ring()
+
+    // A count of 83 is questionable.
+    rounds = [("First", 74), ("Second", each(90, 83)), ("Third", 90), ("Fourth", 74)].map(
+      ((title, count)) => ring.play(title, count, count)
+    )
+    standings: List<Text> = ["warned 2", "warned 1", "clear 0", "warned 2"]
+    expect ring.standings() == standings
+
+    for lot in ["a", "b"] {
+      expect fail_late(ring.coordinator, rounds[1], lot).status() == 200
+    }
+
+    results = ring.coordinator.get("{rounds[1]}/results")
+    for at in 0..5 { expect results.text_at("labs.{at}.grade") == "ungraded" }
+    expect ring.standings() == standings
+  })
+}
+
+test "a missing or excused sample of a lot that fails late isn't counted" {
+  with_server(() => {
+    ring = Ring()
+    round = ring.open("First")
+    ring.report(round, none, 90)
+    (is_excused, mark, standing) =
+      each((false, "missing", "warned 2"), (true, "excused", "clear 0"))
+    expect excuse(ring.coordinator, round, ring.central(), is_excused).status() == 200
+    move_clock(day * 14)
+    ring.close(round)
+    expect ring.history().text_at("items.0.outcome.samples.a.mark") == mark
+    expect ring.standings() == [standing]
+
+    expect fail_late(ring.coordinator, round, "a").status() == 200
+    expect ring.history().json_at("items.0.outcome.samples.a") == `{"mark":"not_counted"}`
+    expect ring.last_grade() == "satisfactory" and ring.standings() == ["clear 0"]
+  })
+}
+
+test "a round that closes after a late failure counts on from the corrected standing" {
+  with_server(() => {
+    ring = Ring()
+    first = ring.play("First", 74, 90)
+    second = ring.open("Second")
+    expect fail_late(ring.coordinator, first, "a").status() == 200
+    ring.report(second, 74, 74)
+    ring.close(second)
+    expect ring.standings() == ["clear 0", "warned 2"]
+  })
+}
+
+test "a correction carries through every later round, even one that's ungraded" {
+  with_server(() => {
+    ring = Ring()
+    first = ring.play("First", 74, 90)
+    abandoned = ring.open("Abandoned")
+    for lot in ["a", "b"] { _ = check_lot(ring.coordinator, abandoned, lot, false) }
+    ring.close(abandoned)
+    for at, count in [74, 90, 74] { _ = ring.play("Round {at}", count, count) }
+    expect ring.standings() == ["warned 2", "warned 2", "probation 2", "probation 1", "probation 2"]
+
+    expect fail_late(ring.coordinator, first, "a").status() == 200
+    expect ring.standings() == ["clear 0", "clear 0", "warned 2", "warned 1", "probation 2"]
+  })
+}
+
+// All that a late failure could change.
+fn Ring.everything(self) -> List<Text> {
+  ["/rounds", "/labs", "/labs/{@central().id}/history"].map(path => @coordinator.get(path).body)
+}
+
+test "a failure needs a reason after closing and can't have one before, and a pass is too late" {
+  with_server(() => {
+    ring = Ring()
+    (coordinator, closed, open) =
+      (ring.coordinator, ring.play("First", 74, 90), ring.open("Second"))
+    if each(false, true) { expect fail_late(coordinator, closed, "a").status() == 200 }
+    before = ring.everything()
+
+    path = "lots/a/uniformity"
+    expect check_lot(coordinator, closed, "a", false).status() == 400
+    for reason in ["", "   ", "é".repeat(201)] {
+      expect fail_late(coordinator, closed, "a", reason).status() == 400
+    }
+
+    for pass in [`{"passed":true}`, `{"passed":true,"reason":"It was fine"}`] {
+      expect refusal(coordinator.put("{closed}/{path}", pass)) == "409 closed"
+    }
+
+    expect fail_late(ring.central().client, closed, "a").status() == 403
+    expect fail_late(coordinator, open, "a").status() == 400
+    expect coordinator.put("{open}/{path}", `{"passed":true,"reason":"Fine"}`).status() == 400
+    for round in [closed, open] {
+      expect coordinator.put("{round}/{path}", `{"passed":false,"reason":null}`).status() == 400
+    }
+
+    expect ring.everything() == before
+    expect fail_late(coordinator, closed, "b", "é".repeat(200)).status() == 200
+  })
+}
+
+test "a late failure shows its time in every reply, and failing the lot again changes nothing" {
+  with_server(() => {
+    ring = Ring()
+    round = ring.play("First", 74, 90)
+    central = ring.central().client
+    closed_at = central.get(round).text_at("closed_at")
+    move_clock(day)
+    began = time.format(Clock.now())
+    failure = fail_late(ring.coordinator, round, "a").json_at("lots.a.late_failure")
+    at = central.get(round).text_at("lots.a.late_failure.at")
+    expect began <= at <= time.format(Clock.now()) and at.size == closed_at.size
+    expect central.get(round).text_at("closed_at") == closed_at
+    expect central.get("/rounds").json_at("items.0.lots.a.late_failure") == failure
+    expect central.get("{round}/results").json_at("lots.a.late_failure") == failure
+
+    before = ring.everything()
+    move_clock(day)
+    expect fail_late(ring.coordinator, round, "a", "Again").json_at("lots.a.late_failure")
+      == failure
+    expect ring.everything() == before
+  })
+}
+
+test "a lot that failed before closing doesn't become a late failure" {
+  with_server(() => {
+    ring = Ring()
+    round = ring.open("First")
+    ring.report(round, 74, 90)
+    _ = check_lot(ring.coordinator, round, "a", false)
+    ring.close(round)
+    before = ring.everything()
+    expect fail_late(ring.coordinator, round, "a").json_at("lots.a")
+      == `{"name":"First wheat","uniformity":"failed"}`
+    expect ring.everything() == before
+  })
+}
+
+test "whatever fails, late failures that race with a closing each take effect whole or not at all" {
+  set_time_limit(5m)
+  with_server(() => {
+    ring = Ring()
+    (first, second) = (ring.play("First", 74, 90), ring.open("Second"))
+    ring.report(second, 74, 74)
+    reasons = ["Mixed badly", "Pass entered by mistake"]
+    replies = simulate(() => tasks.map_index(3, at => if at < 2 {
+      fail_late(ring.coordinator, first, "a", reasons[at])
+    } else {
+      close_round(ring.coordinator, second)
+    }))
+
+    _ = close_round(ring.coordinator, second)
+    shown = ring.coordinator.get(first)
+    for reply in replies[..2] {
+      if reply.end is :status(200) { expect reply.body == shown.body }
+    }
+
+    is_failed = shown.text_at("lots.a.uniformity") == "failed"
+    expect ring.standings()
+      == if is_failed { ["clear 0", "warned 2"] } else { ["warned 2", "probation 2"] }
   })
 }
