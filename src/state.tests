@@ -1,8 +1,10 @@
 // These tests break each rule in `State.rules` on purpose. The routes never do, so nothing else
 // would notice if a rule were weakened or removed. Each names the rule that has to refuse it, or
 // else another rule could hide the loss.
+import ./access
 import ./closing
-import ./lot { Uniformity }
+import ./late_failure
+import ./lot { LateFailure, Uniformity }
 import ./pair { Pair }
 import ./trays { InTray }
 
@@ -319,4 +321,87 @@ test "closing adds one step to each laboratory's history" {
   again = Step { round_id: "spring", code: "R1", standing: warned.after(:poor) }
   expect broken_at_closing(:a, state => state.history.put(("north", 2), Private("north", again)))
     == rule
+}
+
+const mistake = LateFailure { at: Moment.epoch(), reason: "Pass entered by mistake" }
+
+test "only a failure after closing is marked as late" {
+  (side, is_closing) = (each(Side.all), each(false, true))
+  var before = with_due_round()
+  before.change_round(round => round.lots.at(side).uniformity = :passed)
+  expect broken(before, state => {
+    state.change_round(round => {
+      round.lots.at(side) = Lot {
+        ..round.lots.at(side),
+        uniformity: :failed,
+        late_failure: mistake,
+      }
+    })
+
+    if is_closing { state.close() }
+  }) == "only a failure after closing is marked as late"
+}
+
+// Fails a lot late by the real code, and returns the rule that's broken by then spoiling it. North
+// missed its report on that lot in the spring, and then on one in the autumn, and is on probation.
+fn broken_by_late_failure(side: Side, spoil: fn(edit State)) -> Text? {
+  tx = saved_state.fake_tx("coordinator", Moment.epoch(), role: coordinator_role)
+  var before = with_due_round()
+  before.change_round(round => round.lots.at(side).uniformity = :passed)
+  var autumn = before.rounds.get("spring") else panic("it was just added")
+  for each_side in Side.all { autumn.lots.at(each_side).name = "oats {each_side.name}" }
+  before.rounds.put("autumn", autumn)
+  before.entries.put(("autumn", "north"), entry("north", "R2"))
+  for id in ["spring", "autumn"] { closing.close(edit before, tx, id) }
+
+  broken(before, state => {
+    _ = late_failure.save(access.writer_for(tx), edit state, "spring", side, mistake)
+    spoil(edit state)
+  })
+}
+
+test "a late failure shows its own time, and changes nothing else in the round" {
+  rule = "outcomes appear at closing, and a closed round changes only by a late failure"
+  side = each(Side.all)
+  expect broken_by_late_failure(side, _ => {}) is none
+
+  backdated = LateFailure { ..mistake, at: Moment.epoch() - 1ms }
+  for shown in [none, some(backdated)] {
+    expect broken_by_late_failure(
+      side,
+      state => state.change_round(round => round.lots.at(side).late_failure = shown),
+    ) == rule
+  }
+
+  expect broken_by_late_failure(side, state => state.change_round(round => round.title = "Fall"))
+    == rule
+  expect broken_by_late_failure(side, state => state.mark(neither)) == rule
+
+  // The other lot had failed before closing.
+  expect broken_by_late_failure(side, state => state.change_round(round => {
+    for each_side in Side.all { round.lots.at(each_side).late_failure = mistake }
+  })) == "a lot that has failed stays failed"
+}
+
+fn State.set_step(edit self, number: Int, round_id: Str, code: Str, standing: Standing) {
+  @history.put(("north", number), Private("north", Step { round_id, code, standing }))
+}
+
+test "a late failure corrects each standing from its round on, and nothing else in a history" {
+  rule = "a standing moves only by the laboratory's own grades"
+  (side, probation) = (each(Side.all), warned.after(:poor))
+  expect broken_by_late_failure(side, state => {
+    state.set_step(1, "spring", "R1", warned)
+    state.set_step(2, "autumn", "R2", probation)
+  }) == "a late failure corrects the standing of each laboratory in the round"
+
+  // The later round is left as it was, is let off, or is swapped for another.
+  for (round_id, code, standing) in [
+    ("autumn", "R2", probation),
+    ("autumn", "R2", Standing {}),
+    ("spring", "R1", Standing {}),
+  ] {
+    expect broken_by_late_failure(side, state => state.set_step(2, round_id, code, standing))
+      == rule
+  }
 }
