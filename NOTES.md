@@ -26,6 +26,9 @@ None.
   changes nothing, but on a closed round still needs a reason.
 - A second late failure in a round can undo what the first gained. A laboratory that was poor on A
   alone passes once A fails, and has the round skipped if B fails too.
+- A late failure is one change to the store. That has room to correct 300,000 standings but not
+  600,000, which would take hundreds of ungraded rounds in a row. One that's too large gets 413, and
+  saves nothing.
 - Until closing, a laboratory isn't told the lots' names or verdicts, or which sample is from which.
 - A laboratory can replace a report until the deadline, or until closing if that comes first.
 - A round doesn't close by itself. The coordinator can close it early once nobody owes a report, and

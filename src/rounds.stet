@@ -22,7 +22,11 @@ pub fn add_routes(edit router: http.Router<Text>) {
   router.write("POST /rounds", open)
   router.read("GET /rounds", list)
   router.read("GET /rounds/:id", show)
-  router.write("PUT /rounds/:id/lots/:lot/uniformity", record_uniformity)
+
+  // A late failure can correct any number of later standings, and has to do so in one change.
+  router.with(http.Options { cpu: 10s }, group => {
+    group.write("PUT /rounds/:id/lots/:lot/uniformity", record_uniformity)
+  })
 }
 
 pub data RoundView is Json {

@@ -16,7 +16,7 @@ data Registered is Json { id: Text, name: Text, invitation: Text }
 data Tray is Json { normal: Int, abnormal: Int, ungerminated: Int }
 
 // Starts the server, and waits until it says that it's ready.
-fn start() -> exec.Child {
+pub fn start() -> exec.Child {
   program = settings.program("PROGRAM") else panic("PROGRAM isn't set")
   options = exec.Start {
     output: :pipe,
@@ -37,7 +37,7 @@ fn stranger() -> web.Client {
   web.Client { site: web.site(settings.url("URL") else panic("URL isn't set")) }
 }
 
-fn log_in(name: Str) -> web.Client {
+pub fn log_in(name: Str) -> web.Client {
   url = settings.url("URL") else panic("URL isn't set")
   session = stranger().post_json<Session>("/login", json.encode(Login {
     name,
@@ -47,7 +47,7 @@ fn log_in(name: Str) -> web.Client {
   web.Client { ..stranger(), auth: web.bearer_from_secret(copy session.token, url) }
 }
 
-fn put(client: web.Client, path: Url, body: Str) {
+pub fn put(client: web.Client, path: Url, body: Str) {
   _ = client.request(path, web.Request { method: "PUT", body: :bytes("application/json", body) })
 }
 
@@ -76,7 +76,7 @@ fn join_and_report(lab: Registered, round: Str, normal: Int) {
   }
 }
 
-fn check(holds: Bool, what: Literal) {
+pub fn check(holds: Bool, what: Literal) {
   if not holds { panic("it isn't so that {what}") }
 }
 
@@ -124,5 +124,15 @@ pub fn play(reporting: Int) {
     "the first reads high",
   )
   check(latest.at("standing").at("status").text() == "warned", "the first is warned")
+
+  for lot in ["a", "b"] {
+    put(coordinator, "/rounds/{round}/lots/{lot}/uniformity", `{"passed":false,"reason":"Damp"}`)
+  }
+
+  outcomes = coordinator.get("/rounds/{round}/results").json()
+  check(
+    outcomes.at("labs").items().all(outcome => outcome.at("grade").text() == "ungraded"),
+    "nobody is graded once both lots have failed",
+  )
   check(exec.stop(server, :term, 10s) is :exited(0), "the server stops cleanly")
 }
