@@ -79,11 +79,10 @@ pub fn reply_to_history(viewer: Viewer, state: State, id: Str, wanted: Wanted) -
   // The rounds are read outside the walk, where privacy.stet's proof can follow that.
   items = page.items.map(((step, outcome)) => {
     round = viewer.round(state, step.round_id)
-    if not round.is_closed() { panic("a step is saved as its round closes") }
     PastRound {
       round: step.round_id,
       title: round.title,
-      outcome: results.view(round, step.code, outcome),
+      outcome: results.view(error.found(viewer.read_lots(round)), step.code, outcome),
       standing: step.standing,
     }
   })

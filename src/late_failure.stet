@@ -1,5 +1,5 @@
 // Failing a lot after its round has closed, which works out the standings again in the same change.
-// The outcomes stay as they were saved, and are read through `Round.marks_now`.
+// The outcomes stay as they were saved, and are read through `lot.marks_now`.
 import server/private_rows { Private }
 import ./access { Viewer }
 import ./grading { Grade }
@@ -11,6 +11,21 @@ import ./state { State, Step }
 
 // Returns the round as it now is.
 pub fn save(viewer: Viewer, edit state: State, id: Str, side: Side, failure: LateFailure) -> Round {
+  // It's saved as it was given, and for that lot alone, unless the lot had failed already.
+  claim if succeeds {
+    (old state).rounds.row(id) is some(was)
+      and state.rounds.row(id) == result
+      and result.lots.at(side).uniformity is :failed
+      and if was.lots.at(side).uniformity is :failed {
+        identical(state, old state)
+      } else {
+        result.lots.at(side).late_failure == failure
+          and every other: Side { other == side or result.lots.at(other) == was.lots.at(other) }
+      }
+  }
+
+  claim if succeeds { identical(state, old state) or is_up_to_date(state, id) }
+
   var round = viewer.round(state, id)
   if round.lots.at(side).uniformity is :failed { return round }
 
@@ -22,17 +37,56 @@ pub fn save(viewer: Viewer, edit state: State, id: Str, side: Side, failure: Lat
   }
 
   state.rounds.put(id, round)
-  for (lab, number) in state.history.all_with_key(it => it.round, id).keys() {
+  redo_round(viewer, edit state, id)
+  round
+}
+
+spec fn only_corrects(before: State, after: State) -> Bool {
+  after.history.has_same_origin(before.history) and every key: (Text, Int) {
+    identical(after.history.row(key), before.history.row(key))
+      or after.step_is_corrected(before, key.0, key.1)
+  }
+}
+
+spec fn is_up_to_date(state: State, id: Str) -> Bool {
+  every key: (Text, Int) {
+    state.step_of(key.0, key.1)?.round_id != id or state.step_is_up_to_date(key.0, key.1)
+  }
+}
+
+fn redo_round(viewer: Viewer, edit state: State, id: Str) {
+  claim if succeeds { only_corrects(old state, state) and is_up_to_date(state, id) }
+
+  keys = state.steps_in(id)
+  for done, (lab, number) in keys {
+    invariant only_corrects(old state, state)
+    invariant every at in 0..done { state.step_is_up_to_date(keys[at].0, keys[at].1) }
+
     redo_standings(viewer, edit state, lab, number)
   }
-
-  round
 }
 
 // Works out a laboratory's standings again, from this step of its history on.
 fn redo_standings(viewer: Viewer, edit state: State, lab: Str, first: Int) {
+  claim if succeeds {
+    only_corrects(old state, state) and state.step_is_up_to_date(lab, first)
+  }
+
   var number = first
   loop {
+    invariant number >= first and state.history.has_same_origin((old state).history)
+    invariant every key: (Text, Int) {
+      if key.0 == lab and first <= key.1 < number {
+        (old state).step_of(lab, key.1) is some(was)
+          and state.step_of(lab, key.1) is some(step)
+          and step.round_id == was.round_id
+          and step.code == was.code
+          and state.step_is_up_to_date(lab, key.1)
+      } else {
+        identical(state.history.row(key), (old state).history.row(key))
+      }
+    }
+
     step = viewer.step(lab, state.history.get((lab, number)) else return)
     standing = standing_before(viewer, state, lab, number).after(counted_grade(viewer, state, step))
 
@@ -44,7 +98,7 @@ fn redo_standings(viewer: Viewer, edit state: State, lab: Str, first: Int) {
 }
 
 fn standing_before(viewer: Viewer, state: State, lab: Str, number: Int) -> Standing {
-  if number == 1 { return Standing {} }
+  if number <= 1 { return Standing {} }
   stored =
     state.history.get((lab, number - 1)) else panic("a history is numbered from 1, with no gaps")
   viewer.step(lab, stored).standing
@@ -53,5 +107,5 @@ fn standing_before(viewer: Viewer, state: State, lab: Str, number: Int) -> Stand
 fn counted_grade(viewer: Viewer, state: State, step: Step) -> Grade {
   outcome =
     state.outcomes.get((step.round_id, step.code)) else panic("a step is saved with its outcome")
-  viewer.round(state, step.round_id).counted_grade(outcome.marks)
+  lot.counted_grade(viewer.round(state, step.round_id).lots, outcome.marks)
 }

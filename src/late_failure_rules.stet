@@ -18,8 +18,13 @@ pub fn State.step_is_up_to_date(self, lab: Str, number: Int) -> Bool {
   step = @step_of(lab, number) else return true
   round = @rounds.get(step.round_id) else return false
   outcome = @outcomes.get((step.round_id, step.code)) else return false
-  previous = @step_of(lab, number - 1)?.standing else Standing {}
-  step.standing == previous.after(round.counted_grade(outcome.marks))
+  previous = if number <= 1 {
+    Standing {}
+  } else {
+    @step_of(lab, number - 1)?.standing else return false
+  }
+
+  step.standing == previous.after(lot.counted_grade(round.lots, outcome.marks))
 }
 
 // Whether a step that has changed is still for the same outcome, and it and the next are up to

@@ -2,7 +2,8 @@
 import json { Json }
 import unicode
 import ./consensus { Consensus }
-import ./grading { Mark }
+import ./grading { Grade, Mark }
+import ./pair { Pair }
 import ./trays { Seeds }
 
 pub type Label = Text
@@ -52,4 +53,18 @@ pub fn Lot.mark(self, normal: Seeds?, is_excused: Bool) -> Mark {
   count = normal else return if is_excused { :excused } else { :missing }
   found = @consensus else return :not_counted
   :scored(found.score(count))
+}
+
+// An outcome is saved with the marks that it had at closing, but a lot can fail after that.
+pub fn marks_now(lots: Pair<Lot>, at_closing: Pair<Mark>) -> Pair<Mark> {
+  Pair.of(side => {
+    if lots.at(side).uniformity is :failed { Mark.not_counted } else { at_closing.at(side) }
+  })
+}
+
+// The grade that moves a laboratory's standing. It's the one that's shown, except that a pass still
+// counts once late failures have left nothing to grade, or the laboratory would lose by a bad lot.
+pub fn counted_grade(lots: Pair<Lot>, at_closing: Pair<Mark>) -> Grade {
+  (was, now) = (grading.grade(at_closing), grading.grade(marks_now(lots, at_closing)))
+  if now is :ungraded and was is not :poor { was } else { now }
 }

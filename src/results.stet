@@ -9,7 +9,6 @@ import ./closing
 import ./grading { Diagnosis, Grade, Mark, Score }
 import ./lot { Lot }
 import ./pair { Pair }
-import ./round { Round }
 import ./state { database, Outcome, State }
 import ./trays { Totals }
 
@@ -37,14 +36,14 @@ spec fn SampleView.shows(self, counts: Totals?, mark: Mark) -> Bool {
 pub data OutcomeView { code: Text, grade: Grade, diagnosis: Diagnosis?, samples: Pair<SampleView> }
 pub OutcomeView is Json
 
-pub fn view(round: Round, code: Str, outcome: Outcome) -> OutcomeView {
+pub fn view(lots: Pair<Lot>, code: Str, outcome: Outcome) -> OutcomeView {
   claim result.code == code
-  claim result.grade == grading.grade(round.marks_now(outcome.marks))
-  claim result.diagnosis == grading.diagnose(round.marks_now(outcome.marks))
-  claim result.samples.a.shows(outcome.counts.a, round.marks_now(outcome.marks).a)
-  claim result.samples.b.shows(outcome.counts.b, round.marks_now(outcome.marks).b)
+  claim result.grade == grading.grade(lot.marks_now(lots, outcome.marks))
+  claim result.diagnosis == grading.diagnose(lot.marks_now(lots, outcome.marks))
+  claim result.samples.a.shows(outcome.counts.a, lot.marks_now(lots, outcome.marks).a)
+  claim result.samples.b.shows(outcome.counts.b, lot.marks_now(lots, outcome.marks).b)
 
-  (counts, marks) = (outcome.counts, round.marks_now(outcome.marks))
+  (counts, marks) = (outcome.counts, lot.marks_now(lots, outcome.marks))
   samples = Pair.of(side => {
     mark = marks.at(side)
     SampleView { counts: counts.at(side), z: mark.score(), mark: describe(mark) }
@@ -79,7 +78,7 @@ pub fn reply_to_show(viewer: Viewer, state: State, id: Str) -> Results {
     state.rounds.row(id) is some(round)
       and round.closed_at is not none
       and result.lots == round.lots
-      and result.labs == views(state.outcomes, id, round)
+      and result.labs == views(state.outcomes, id, round.lots)
   }
 
   round = viewer.round(state, id)
@@ -95,20 +94,24 @@ pub fn reply_to_show(viewer: Viewer, state: State, id: Str) -> Results {
     } else {
       viewer.entry(state, id, viewer.id).codes.lab
     },
-    labs: views(state.outcomes, id, round),
+    labs: views(state.outcomes, id, round.lots),
   }
 }
 
 // Shows each of the round's outcomes once, in the order of the codes, and nothing else.
-fn views(outcomes: store.Table<(Text, Text), Outcome>, id: Str, round: Round) -> List<OutcomeView> {
+fn views(
+  outcomes: store.Table<(Text, Text), Outcome>,
+  id: Str,
+  lots: Pair<Lot>,
+) -> List<OutcomeView> {
   claim every code: Text {
     outcomes.has((id, code)) == result.any(shown => shown.code == code)
   }
 
   claim every at in 1..result.size { result[at - 1].code < result[at].code }
   claim every shown in result {
-    outcomes.row((id, shown.code)) is some(outcome) and shown == view(round, shown.code, outcome)
+    outcomes.row((id, shown.code)) is some(outcome) and shown == view(lots, shown.code, outcome)
   }
 
-  outcomes.all().under(id).to_list().map((((_, code), outcome)) => view(round, code, outcome))
+  outcomes.all().under(id).to_list().map((((_, code), outcome)) => view(lots, code, outcome))
 }

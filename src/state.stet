@@ -35,7 +35,7 @@ pub fn report_key(round_id: Str, lab: Str, side: Side) -> (Text, Text, Text) {
 }
 
 // What a laboratory found in a closed round, and how that was marked at closing. To show or
-// count the marks, go through `Round.marks_now`.
+// count the marks, go through `lot.marks_now`.
 pub data Outcome { counts: Pair<Totals?>, marks: Pair<Mark> }
 
 // One round in a laboratory's history: the key of its outcome, and the standing that it led to.
@@ -100,6 +100,15 @@ pub fn State.labs_in(self, round_id: Str) -> List<Text> {
   claim result.all_distinct(lab => lab)
 
   @entries.all().under(round_id).keys().map(((_, lab)) => copy lab)
+}
+
+// The keys in `history` of the steps that this round added.
+pub fn State.steps_in(self, round_id: Str) -> List<(Text, Int)> {
+  claim every key: (Text, Int) {
+    if @step_of(key.0, key.1) is some(step) { result.has(key) == (step.round_id == round_id) }
+  }
+
+  @history.all_with_key(it => it.round, round_id).keys()
 }
 
 fn State.is_closed(self, round_id: Str) -> Bool { @rounds.get(round_id)?.closed_at is not none }
@@ -273,10 +282,7 @@ pub State is saved_state.Stored {
 
     late_failures_reach_standings = rounds.all_changes(before.rounds, (id, _, _) => {
       not before.is_closed(id)
-        or history
-          .all_with_key(it => it.round, id)
-          .keys()
-          .all(((lab, number)) => { after.step_is_up_to_date(lab, number) })
+        or after.steps_in(id).all(((lab, number)) => after.step_is_up_to_date(lab, number))
     })
 
     kept_late_failures_reach_standings = tx.keeps_rule(
