@@ -54,6 +54,8 @@ pub fn close(edit state: State, tx: Tx, id: Str) {
     }
   }
 
+  claim if succeeds and (old state).has_true_standings() { state.has_true_standings() }
+
   viewer = access.writer_for(tx)
   var round = viewer.round(state, id)
   check_ready(viewer, state, id, round, tx.now)
@@ -95,6 +97,16 @@ pub fn close(edit state: State, tx: Tx, id: Str) {
   prove every record in records {
     state.step_follows_grade(old state, record.lab, record.number)
   }
+
+  prove every at in 0..labs.size {
+    records[at].number >= 1 and step_at(state, labs[at], 0) == step_at(old state, labs[at], 0)
+  }
+
+  prove every at in 0..labs.size { state.step_is_true(labs[at], records[at].number) } by {
+    new_step_is_true(old state, state, id, records[at])
+  }
+
+  proof keeps_true_standings(old state, state, id)
 }
 
 fn check_ready(viewer: Viewer, state: State, id: Str, round: Round, now: Moment) {
@@ -150,6 +162,7 @@ fn record_for(viewer: Viewer, state: State, id: Str, lots: Pair<Lot>, own: Submi
   claim if succeeds {
     previous = step_at(state, own.lab, result.number - 1)?.standing else Standing {}
     result.number == steps_of(state, own.lab) + 1
+      and (result.number == 1 or step_at(state, own.lab, result.number - 1) is not none)
       and result.step.round_id == id
       and result.step.code == own.code
       and result.step.standing == previous.after(grading.grade(result.outcome.marks))

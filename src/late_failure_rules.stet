@@ -36,3 +36,35 @@ pub fn State.step_is_corrected(self, before: State, lab: Str, number: Int) -> Bo
     and @step_is_up_to_date(lab, number)
     and @step_is_up_to_date(lab, number + 1)
 }
+
+// Every standing in every history follows from the grades that count today. A new store starts out
+// like this, and `State.rules` ends by proving that each change keeps it so.
+pub spec fn State.has_true_standings(self) -> Bool {
+  every key: (Text, Int) { @step_is_true(key.0, key.1) }
+}
+
+pub spec fn State.step_is_true(self, lab: Str, number: Int) -> Bool {
+  if @step_of(lab, number) is some(step) {
+    number >= 1 and @is_closed(step.round_id) and @step_is_up_to_date(lab, number)
+  }
+}
+
+pub proof fn new_state_has_true_standings() { claim State {}.has_true_standings() }
+
+// What a laboratory's standing after this many rounds would be if no lot had failed late.
+spec fn State.standing_by_closings(self, lab: Str, rounds: Int) -> Standing {
+  if rounds <= 0 { return Standing {} }
+  previous = @standing_by_closings(lab, rounds - 1)
+  step = @step_of(lab, rounds) else return previous
+  outcome = @outcomes.get((step.round_id, step.code)) else return previous
+  previous.after(grading.grade(outcome.marks))
+}
+
+pub proof fn late_failures_never_hurt(state: State, lab: Str, number: Int) {
+  require state.has_true_standings()
+  claim if state.step_of(lab, number) is some(step) {
+    step.standing.is_no_worse_than(state.standing_by_closings(lab, number))
+  }
+
+  if number > 1 { late_failures_never_hurt(state, lab, number - 1) }
+}

@@ -57,6 +57,9 @@ pub fn Lot.mark(self, normal: Seeds?, is_excused: Bool) -> Mark {
 
 // An outcome is saved with the marks that it had at closing, but a lot can fail after that.
 pub fn marks_now(lots: Pair<Lot>, at_closing: Pair<Mark>) -> Pair<Mark> {
+  claim result.a == if lots.a.uniformity is :failed { :not_counted } else { at_closing.a }
+  claim result.b == if lots.b.uniformity is :failed { :not_counted } else { at_closing.b }
+
   Pair.of(side => {
     if lots.at(side).uniformity is :failed { Mark.not_counted } else { at_closing.at(side) }
   })
@@ -65,6 +68,18 @@ pub fn marks_now(lots: Pair<Lot>, at_closing: Pair<Mark>) -> Pair<Mark> {
 // The grade that moves a laboratory's standing. It's the one that's shown, except that a pass still
 // counts once late failures have left nothing to grade, or the laboratory would lose by a bad lot.
 pub fn counted_grade(lots: Pair<Lot>, at_closing: Pair<Mark>) -> Grade {
+  // A round is held against a laboratory exactly when it did badly on a lot that hasn't failed.
+  claim (result is :poor)
+    == ((lots.a.uniformity is not :failed and at_closing.a.grade() is :poor)
+      or (lots.b.uniformity is not :failed and at_closing.b.grade() is :poor))
+
+  // A pass is never taken away, and no other round gets one that isn't shown.
+  claim if grading.grade(at_closing) is :satisfactory | :questionable {
+    result is :satisfactory | :questionable
+  } else {
+    result == grading.grade(marks_now(lots, at_closing))
+  }
+
   (was, now) = (grading.grade(at_closing), grading.grade(marks_now(lots, at_closing)))
   if now is :ungraded and was is not :poor { was } else { now }
 }

@@ -30,6 +30,10 @@ pub fn Standing.after(self, grade: Grade) -> Standing {
   }
 }
 
+pub spec fn Standing.is_no_worse_than(self, other: Standing) -> Bool {
+  Int(@status) <= Int(other.status) and @rounds_to_clear <= other.rounds_to_clear
+}
+
 pub proof fn two_poor_rounds_in_three_mean_probation(start: Standing, between: Grade) {
   claim start.after(:poor).after(:poor).status is :probation
   claim start.after(:poor).after(between).after(:poor).status is :probation

@@ -331,5 +331,10 @@ pub State is saved_state.Stored {
     kept_missing_only_when_due =
       tx.keeps_rule("no report is marked as missing before the deadline", missing_only_when_due)
     proved require kept_missing_only_when_due
+
+    // This one is only proved. It's what `late_failures_never_hurt` rests on.
+    if not tx.skips_proof {
+      proved require if before.has_true_standings() { after.has_true_standings() }
+    }
   }
 }

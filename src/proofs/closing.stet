@@ -72,3 +72,36 @@ proof fn settled_from_all(
 
   same_counts(state, id, state.labs_in(id), submissions, side)
 }
+
+// At closing, a failed lot's marks already don't count, so the grade is the one that counts.
+proof fn new_step_is_true(before: State, after: State, id: Str, record: Record) {
+  require after.step_follows_grade(before, record.lab, record.number)
+  require step_at(after, record.lab, record.number) == record.step and record.step.round_id == id
+  require record.number == 1
+    or (record.number > 1 and step_at(after, record.lab, record.number - 1) is not none)
+  require record.number > 1 or step_at(after, record.lab, 0) is none
+  require after.outcomes.row((id, record.step.code)) == record.outcome
+  require after.rounds.row(id) is some(round)
+    and round.closed_at is not none
+    and is_fair(record.outcome.marks, round.lots, true)
+  claim after.step_is_true(record.lab, record.number)
+}
+
+// Closing a round touches nothing that an earlier step follows from.
+proof fn keeps_true_standings(before: State, after: State, id: Str) {
+  require before.rounds.row(id)?.closed_at is none
+  require every other: Text {
+    other == id or after.rounds.row(other) == before.rounds.row(other)
+  }
+
+  require every key: (Text, Text) {
+    key.0 == id or identical(after.outcomes.row(key), before.outcomes.row(key))
+  }
+
+  require every key: (Text, Int) {
+    identical(after.history.row(key), before.history.row(key))
+      or (before.history.row(key) is none and after.step_is_true(key.0, key.1))
+  }
+
+  claim if before.has_true_standings() { after.has_true_standings() }
+}
