@@ -113,21 +113,30 @@ request is accepted, or how a reply is spelled in JSON. Both of those are only t
   codes, its lots' names, its deadline and its sowing.
 - A report is saved only by its own laboratory, before the deadline and before closing, and is never
   removed. It has the right number of trays, and each adds up to the seeds sown.
-- A lot that has failed its check stays failed, and no sample of it is scored or marked as missing.
+- A lot that has failed its check stays failed. If it failed before closing, no sample of it is scored
+  or marked as missing.
 - A round closes only with both lots checked, and nobody is marked as missing before the deadline.
 - A lot gets a consensus only at closing. It's worked out from every report on that lot, whether or
   not the laboratory was excused.
 - Closing gives each laboratory in the round one outcome, under its own code, and adds no others. The
   outcome's counts and marks come from that laboratory's own reports.
 - Closing adds one step to the history of each laboratory in the round, which moves its standing by
-  its own grade. Nothing else adds a step, and none is ever changed or removed.
-- Outcomes are saved only at closing, and after that the round, its entries and its outcomes never
-  change.
+  its own grade. Nothing else adds a step, none is ever removed, and only its standing can change.
+- Outcomes are saved only at closing, and after that the round's entries and saved outcomes never
+  change. The round itself changes only by a lot's failing, with a reason and the time of that change.
+  No other lot is marked as a late failure.
+
+**Proved of every saved standing,** in a store that only this service has written:
+- It's what the laboratory's rounds give, in the order of its history, with every failure so far taken
+  into account. A round counts as poor exactly when a sample is poor or missing on a lot that hasn't
+  failed, whenever the failure was recorded.
+- It never has a worse status, or more rounds to clear, than the grades at closing would have given.
 
 **Proved of the functions that save a request.** That each route passes on what it was sent is only
 tested:
 - A report is saved as it was given, under the lot that the coordinator's list has for its code.
-- A uniformity verdict is saved as it was given, and for that lot alone.
+- A uniformity verdict or a late failure is saved as it was given, and for that lot alone. A late
+  failure of a lot that has already failed changes nothing.
 
 **Proved of the scoring:**
 - If more than half of the counts lie in some range, then whatever the rest are, the median lies in
@@ -146,7 +155,8 @@ tested:
 **Proved of the replies.** These are about the functions that make them. That each route passes its
 real caller to one, and sends what it returns, is only tested:
 - The results are given only for a closed round. They have its lots as saved, and each of its outcomes
-  once, in the order of the codes, with the saved counts and scores and the grade that those give.
+  once, in the order of the codes, with the saved counts, the saved scores of each lot that hasn't
+  failed, and the grade that those give. A failed lot has no consensus and no scores.
   The word for each mark is only tested, and so are the replies on standings and history.
 - The counts in a saved report make no difference to anyone but its laboratory, not even to the
   coordinator. Others see only the totals that closing copies into the outcomes.
@@ -173,6 +183,7 @@ lot is issued twice.
 - That no invitation, new or replaced, leads to a report that's already sealed.
 - That whole rounds, from the requests to the published JSON, agree with the plain model in
   src/model.tests.
-- That reports and closings survive crashes, disk faults and races.
+- That reports, closings and late failures survive crashes, disk faults and races.
 
-test/run.stet and slow/all_report.stet run the largest round on the built server.
+test/run.stet and slow/all_report.stet run the largest round on the built server, and
+test/long_history.stet runs a late failure that corrects 200,000 standings.
