@@ -14,6 +14,9 @@ None.
    failure, whose time and reason everyone in the round can see.
 8. Late failures never leave me with a worse status, or more rounds to clear, than I'd have had with
    none.
+9. One round, however wild, never takes my trend's bias outside the range of its other scores.
+10. Neither a trend nor a corrective action ever changes a grade or a standing.
+11. Only I and the coordinator see my trend and my actions.
 
 ## Other rules
 - A round has 5 to 1,000 laboratories and one pair of lots, and a sample has up to 40 trays of up to
@@ -45,6 +48,15 @@ None.
   `reads_low`.
 - Rounds count toward a standing in the order that they close. Probation is only a status: the
   laboratory still takes part, and its counts still go into the consensus.
+- A late failure can move a trend either way, and can bring an older round back into it. Rule 8 is
+  about standings alone.
+- A trend's `scatter` is measured from its `bias` as that's shown, after cutting.
+- A laboratory has at most one action waiting. An action is decided once, and nothing else changes or
+  removes it.
+- An action is refused for who sent it (403 or 404) before its text is looked at (400), and for its
+  text before any 409. A text or a comment is kept as it was sent, outer spaces and all.
+- Once an action is accepted, the trend leaves out every round that had opened when it was sent. That
+  goes by the order in which the two were saved, even if the machine's clock was set back in between.
 - A failed lot's counts are published with the rest, unscored.
 - Figures are cut to two decimal places, toward zero, and the limits apply to the figures shown.
 - A laboratory's name is its login. It has up to 64 bytes of UTF-8, with no slash or outer spaces.
