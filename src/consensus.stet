@@ -39,7 +39,7 @@ pub fn find(counts: [Seeds], sown: Seeds) -> Consensus? {
   }
 
   if counts.size < min_reports { return none }
-  center = median(counts.map(count => Hundredths(100 * count)))
+  center = Hundredths(median(counts.map(count => 100 * count)))
   spread = max(observed_spread(counts, center), sampling_error(center, sown))
   Consensus { median: Figure.units(center), spread: Figure.units(spread) }
 }
@@ -50,7 +50,7 @@ fn observed_spread(counts: [Seeds], center: Hundredths) -> Int {
   claim 2 * counts.count(count => 14_826 * (100 * count - center).abs() >= 10_000 * result)
     >= counts.size
 
-  deviation = median(counts.map(count => Hundredths((100 * count - center).abs())))
+  deviation = median(counts.map(count => (100 * count - center).abs()))
 
   // The factor 1.4826 turns a median deviation into a standard one, for normally distributed data.
   deviation * 14_826 / 10_000
@@ -89,7 +89,8 @@ spec fn is_within_chance(spread: Figure, sown: Seeds) -> Bool {
   spread.units * spread.units <= 2_500 * sown
 }
 
-fn median(values: [Hundredths]) -> Hundredths {
+// The mean of the middle two is rounded toward zero.
+pub fn median(values: [Int]) -> Int {
   require values.size > 0
   claim 2 * values.count(value => value <= result) >= values.size
   claim 2 * values.count(value => value >= result) >= values.size
@@ -129,4 +130,11 @@ pub fn Consensus.score(self, count: Seeds) -> Figure {
   claim if 100 * count >= @median.units { result.units >= 0 } else { result.units <= 0 }
 
   Figure.units(100 * (100 * count - @median.units) / @spread.units)
+}
+
+// How many percentage points of the seeds sown a count is above the median, rounded toward zero.
+pub fn Consensus.points(self, count: Seeds, sown: Seeds) -> Figure {
+  require sown > 0
+
+  Figure.units(100 * (100 * count - @median.units) / sown)
 }

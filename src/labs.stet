@@ -12,6 +12,7 @@ import ./paging { Page, Wanted }
 import ./results { OutcomeView }
 import ./standing { Standing }
 import ./state { database, Lab, State, Step }
+import ./trend { Trend }
 
 pub fn add_routes(edit router: http.Router<Text>) {
   router.write("POST /labs", register)
@@ -36,7 +37,7 @@ fn register(coordinator: Staff<Text>, request: Request, new: NewLab) -> Response
   })
 }
 
-pub data LabView is Json { id: Text, name: Text, standing: Standing }
+pub data LabView is Json { id: Text, name: Text, standing: Standing, trend: Trend }
 
 fn list(coordinator: Staff<Text>, request: Request, wanted: Wanted) -> Page<LabView> {
   viewer = access.viewer_for(http.caller_of_staff(coordinator))
@@ -54,7 +55,12 @@ fn show(caller: SignedIn<Text>, request: Request, id: Str) -> LabView {
 }
 
 pub fn reply_to_show(viewer: Viewer, state: State, id: Str) -> LabView {
-  LabView { id, name: viewer.lab(state, id).name, standing: viewer.standing(state, id) }
+  LabView {
+    id,
+    name: viewer.lab(state, id).name,
+    standing: viewer.standing(state, id),
+    trend: trend.of_lab(viewer, state, id),
+  }
 }
 
 // `standing` is the laboratory's standing just after this round.

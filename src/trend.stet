@@ -1,0 +1,91 @@
+// A laboratory's trend over its last few rounds, which shows a bias too small for one round to
+// show. It's worked out whenever it's asked for and never saved, so a late failure moves it at
+// once.
+import json { Json }
+import ./access { Viewer }
+import ./consensus { Figure, median }
+import ./grading { Score }
+import ./lot
+import ./pair { Side }
+import ./state { State, Step }
+
+const max_rounds = 6
+const min_scores = 6
+
+// These are in hundredths.
+const bias_limit = 100
+const scatter_limit = 120
+
+pub type Finding = too_few | steady | reads_high | reads_low | erratic
+
+// `rounds` has the latest first. With too few scores, there are no figures.
+pub data Trend is Json {
+  finding: Finding,
+  rounds: List<Text>,
+  scores: Int,
+  bias: Figure? = none,
+  scatter: Figure? = none,
+  points: Figure? = none,
+}
+
+// How far one sample was from its lot's median, in spreads and in percentage points.
+data Reading { z: Score, points: Figure }
+
+data ScoredRound { id: Text, readings: List<Reading> } where 1 <= readings.size <= 2
+
+pub fn of_lab(viewer: Viewer, state: State, lab: Str) -> Trend {
+  summarize(latest_rounds(viewer, state, lab))
+}
+
+// The last rounds to close in which the laboratory still has a score, latest first.
+fn latest_rounds(viewer: Viewer, state: State, lab: Str) -> List<ScoredRound> {
+  var rounds = List<ScoredRound>()
+  for row in state.history.all().under(lab).reversed() {
+    step = viewer.step(lab, row.value())
+    readings = readings_in(viewer, state, step)
+    if not readings.is_empty() { rounds.push(ScoredRound { id: step.round_id, readings }) }
+    if rounds.size == max_rounds { break }
+  }
+
+  rounds
+}
+
+fn readings_in(viewer: Viewer, state: State, step: Step) -> List<Reading> {
+  round = viewer.round(state, step.round_id)
+  outcome =
+    state.outcomes.get((step.round_id, step.code)) else panic("a step is saved with its outcome")
+  marks = lot.marks_now(round.lots, outcome.marks)
+  Side.all.filter_map(side => {
+    z = try marks.at(side).score()
+    count = outcome.counts.at(side)?.normal else panic("a score comes from a count")
+    found = round.lots.at(side).consensus else panic("a score comes from a consensus")
+    Reading { z, points: found.points(count, round.sowing.seeds()) }
+  })
+}
+
+fn summarize(rounds: [ScoredRound]) -> Trend {
+  ids = rounds.map(round => copy round.id)
+  readings = rounds.flat_map(round => copy round.readings)
+  if readings.size < min_scores {
+    return Trend { finding: :too_few, rounds: ids, scores: readings.size }
+  }
+
+  bias = median(readings.map(reading => reading.z.units))
+  scatter = median(readings.map(reading => (reading.z.units - bias).abs()))
+  Trend {
+    finding: finding(bias, scatter),
+    rounds: ids,
+    scores: readings.size,
+    bias: Figure.units(bias),
+    scatter: Figure.units(scatter),
+    points: Figure.units(median(readings.map(reading => reading.points.units))),
+  }
+}
+
+fn finding(bias: Int, scatter: Int) -> Finding {
+  if bias.abs() >= bias_limit and bias.abs() > scatter {
+    return if bias > 0 { :reads_high } else { :reads_low }
+  }
+
+  if scatter >= scatter_limit { :erratic } else { :steady }
+}

@@ -1,0 +1,148 @@
+import json
+import server/scenarios { day, move_clock }
+import ./main
+import ./scenes { coordinator_settings, excuse, fail_late, ids, new_round, pass_lots }
+import ./trays { Tray }
+import ./trend_scenes { Ring }
+
+with scenarios
+
+fn with_server(scene: fn()) {
+  scenarios.run(main.main, settings: coordinator_settings, scene)
+}
+
+test "three rounds that are each on target show a small, steady bias" {
+  with_server(() => {
+    var ring = Ring()
+    expect ring.show().json_at("trend") == `{"finding":"too_few","rounds":[],"scores":0}`
+    ring.play([(56, 57), (55, 56)])
+    third = ring.open()
+    ring.report(third, 58, 56)
+    expect ring.trend() == `{finding:too_few,rounds:[2,1],scores:4}`
+    expect ring.coordinator.get("/labs").json_at("items.4") == ring.show().body
+
+    ring.close(third)
+    expect ring.trend()
+      == `{finding:reads_high,rounds:[3,2,1],scores:6,bias:1.20,scatter:0.10,points:6.00}`
+    expect ring.show().text_at("standing.status") == "clear"
+    for at in 0..3 {
+      expect ring.history().text_at("items.{at}.outcome.diagnosis.pattern") == "on_target"
+    }
+
+    listed = ring.coordinator.get("/labs")
+    expect listed.json_at("items.4") == ring.show().body
+    for at in 0..4 {
+      expect listed.text_at("items.{at}.trend.finding") == "steady"
+      for figure in ["bias", "scatter", "points"] {
+        expect listed.json_at("items.{at}.trend.{figure}") == "0.00"
+      }
+    }
+  })
+}
+
+test "the limits apply to the figures shown" {
+  (a, b, found, figures) = each(
+    (45, 45, "reads_low", "bias:-1.00,scatter:0.00,points:-5.00"),
+    (45, 46, "steady", "bias:-0.90,scatter:0.10,points:-4.50"),
+    (56, 44, "erratic", "bias:0.00,scatter:1.20,points:0.00"),
+    (55, 45, "steady", "bias:0.00,scatter:1.00,points:0.00"),
+    (62, 50, "erratic", "bias:1.20,scatter:1.20,points:6.00"),
+  )
+
+  with_server(() => {
+    var ring = Ring()
+    ring.play([(a, b); 3])
+    expect ring.trend() == "\{finding:{found},rounds:[3,2,1],scores:6,{figures}}"
+  })
+}
+
+expect finding(99, 0) is :steady and finding(-99, 119) is :steady
+expect finding(100, 99) is :reads_high and finding(-100, 99) is :reads_low
+expect finding(100, 100) is :steady and finding(121, 120) is :reads_high
+
+test "one wild round earns a warning, but doesn't make a trend" {
+  with_server(() => {
+    var ring = Ring()
+    ring.play([(51, 49), (50, 52), (5, 5)])
+    expect ring.trend()
+      == `{finding:steady,rounds:[3,2,1],scores:6,bias:-0.10,scatter:0.40,points:-0.50}`
+    expect ring.show().text_at("standing.status") == "warned"
+  })
+}
+
+test "a round that late failures leave with no score gives its place to an older one" {
+  with_server(() => {
+    var ring = Ring()
+    ring.play([(50, 50); 3])
+    ring.play([(58, 58); 4])
+    expect ring.trend()
+      == `{finding:reads_high,rounds:[7,6,5,4,3,2],scores:12,bias:1.60,scatter:0.00,points:8.00}`
+
+    expect fail_late(ring.coordinator, ring.round(7), "a").status() == 200
+    expect ring.trend()
+      == `{finding:reads_high,rounds:[7,6,5,4,3,2],scores:11,bias:1.60,scatter:0.00,points:8.00}`
+
+    expect fail_late(ring.coordinator, ring.round(7), "b").status() == 200
+    expect ring.trend()
+      == `{finding:steady,rounds:[6,5,4,3,2,1],scores:12,bias:0.80,scatter:0.80,points:4.00}`
+  })
+}
+
+// Plays a round of three trays of 100, in which the other four count 150 on each lot.
+fn play_three_trays(edit ring: Ring, on_a: Int, on_b: Int) {
+  request =
+    new_round("Round {ring.rounds.size + 1}", ids(ring.labs)).replace(`"trays":1`, `"trays":3`)
+  round = "/rounds/" + ring.coordinator.post("/rounds", request).text_at("id")
+  ring.rounds.push(round)
+  entries = ring.coordinator.get("{round}/entries")
+  for at, lab in ring.labs {
+    for (lot, count) in [("a", on_a), ("b", on_b)] {
+      trays = [50, 50, if at == 4 { count - 100 } else { 50 }].map(normal => Tray {
+        normal,
+        abnormal: 0,
+        ungerminated: 100 - normal,
+      })
+
+      path = "{round}/samples/{entries.text_at("entries.{at}.samples.{lot}.code")}"
+      expect lab.client.put(path, json.object().put("trays", trays).finish()).status() == 200
+    }
+  }
+
+  pass_lots(ring.coordinator, round)
+  ring.close(round)
+}
+
+test "each sample's points are cut first, and a round with no report adds nothing" {
+  with_server(() => {
+    var ring = Ring()
+    for _ in 0..3 { play_three_trays(edit ring, 140, 139) }
+    expected = `{finding:reads_low,rounds:[3,2,1],scores:6,bias:-1.21,scatter:0.06,points:-3.49}`
+    expect ring.trend() == expected
+
+    fourth = ring.open()
+    ring.report(fourth, none, none)
+    if each(true, false) {
+      expect excuse(ring.coordinator, fourth, ring.central()).status() == 200
+    } else {
+      move_clock(day * 14)
+    }
+
+    ring.close(fourth)
+    expect ring.trend() == expected
+  })
+}
+
+test "the mean of the middle two is cut toward zero, and the scatter is from the bias as shown" {
+  sign = each(1, -1)
+  rounds = [(0, 99), (99, 100), (200, 200)].map(((a, b)) => ScoredRound {
+    id: "{a}",
+    readings: [a, b].map(z => Reading {
+      z: Figure.units(sign * z),
+      points: Figure.units(sign * z),
+    }),
+  })
+
+  trend = summarize(rounds)
+  expect trend.finding is :steady and trend.scatter == 0.5
+  expect trend.bias == Figure.units(sign * 99) and trend.points == trend.bias
+}
