@@ -2,7 +2,7 @@ import json
 import random { Rng }
 import server/scenarios { day, move_clock, TestClient }
 import ./main
-import ./model { Counts, ModelRound, Part, Published }
+import ./model { Counts, ModelRound, Part, Published, Scored }
 import ./scenes {
   add_labs, check_lot, close_round, coordinator_settings, excuse, fail_late, five_in_a_round, ids,
   log_in, new_round, open_round, pass_lots, report_all, TestLab,
@@ -101,7 +101,7 @@ fn play(edit rng: Rng, coordinator: TestClient, labs: [TestLab], title: Str) -> 
 }
 
 // What a laboratory's history should have for one round.
-data Past { path: Text, outcome: Published, grade_at_closing: Text }
+data Past { path: Text, outcome: Published, grade_at_closing: Text, scored: Scored }
 
 // Compares a closed round's results with the model, and returns each member's part in it.
 fn check_results(coordinator: TestClient, labs: [TestLab], played: Played) -> List<Past> {
@@ -123,7 +123,12 @@ fn check_results(coordinator: TestClient, labs: [TestLab], played: Played) -> Li
     outcome = model.outcome(round, part, code)
     expect results.json_at("labs.{codes.count(other => other < code)}") == json.encode(outcome)
     expect labs[members[at]].client.get("{path}/results").text_at("your_code") == code
-    Past { path, outcome, grade_at_closing: model.outcome(at_closing, part, code).grade }
+    Past {
+      path,
+      outcome,
+      grade_at_closing: model.outcome(at_closing, part, code).grade,
+      scored: model.scored(path.trim_prefix("/rounds/"), round, part),
+    }
   })
 }
 
@@ -137,7 +142,9 @@ fn is_no_worse(standing_json: Str, than_json: Str) -> Bool {
 fn check_history(lab: TestLab, expected: [Past]) {
   grades = expected.map(past => model.counted(past.grade_at_closing, past.outcome.grade))
   grades_at_closing = expected.map(past => copy past.grade_at_closing)
-  expect lab.client.get("/labs/{lab.id}").json_at("standing") == model.standing_json(grades)
+  shown = lab.client.get("/labs/{lab.id}")
+  expect shown.json_at("standing") == model.standing_json(grades)
+  expect shown.json_at("trend") == model.trend_json(expected.map(past => copy past.scored))
 
   history = lab.client.get("/labs/{lab.id}/history")
   expect history.int_at("items.size") == expected.size
@@ -163,7 +170,7 @@ fn check_all(coordinator: TestClient, labs: [TestLab], closed: [Played]) {
   for member, lab in labs { check_history(lab, histories[member]) }
 }
 
-test "what's published, and every history, agrees with a plain model" (seed: u64) {
+test "what's published, and every history and trend, agrees with a plain model" (seed: u64) {
   set_time_limit(5m)
   with_server(() => {
     var rng = random.new(seed)

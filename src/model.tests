@@ -107,3 +107,53 @@ pub fn standing_json(grades: [Text]) -> Text {
   to_clear = if poor_rounds == 0 { 0 } else if is_poor.last() == true { 2 } else { 1 }
   json.object().put("status", status).put("rounds_to_clear", to_clear).finish()
 }
+
+// What one of a laboratory's rounds has for its trend: the `z` and the points of each scored
+// sample, in hundredths.
+pub data Scored { round: Text, z: List<Int> = [], points: List<Int> = [] }
+
+data Trend is Json {
+  finding: Text,
+  rounds: List<Text>,
+  scores: Int,
+  bias: Figure? = none,
+  scatter: Figure? = none,
+  points: Figure? = none,
+}
+
+pub fn scored(id: Str, round: ModelRound, part: Part) -> Scored {
+  var found = Scored { round: id }
+  for lot in 0..2 {
+    shown = sample(round, part, lot)
+    if shown.z is some(z) and shown.counts is some(counts) and agreed(round, lot) is some(all) {
+      found.z.push(z.units)
+      found.points.push((10_000 * counts.normal - 100 * all.median.units) / round.sown)
+    }
+  }
+
+  found
+}
+
+// Takes a laboratory's rounds in the order that they closed.
+pub fn trend_json(closed: [Scored]) -> Text {
+  used = closed.filter(round => round.z.size > 0).last_items(6).reversed()
+  (rounds, z) = (used.map(round => copy round.round), used.flat_map(round => copy round.z))
+  if z.size < 6 {
+    return json.encode(Trend { finding: "too_few", rounds, scores: z.size })
+  }
+
+  bias = Figure.units(middle(z))
+  scatter = Figure.units(middle(z.map(score => (score - bias.units).abs())))
+  points = Figure.units(middle(used.flat_map(round => copy round.points)))
+  finding = if bias >= 1 and bias > scatter {
+    "reads_high"
+  } else if bias <= -1 and -bias > scatter {
+    "reads_low"
+  } else if scatter >= 1.2 {
+    "erratic"
+  } else {
+    "steady"
+  }
+
+  json.encode(Trend { finding, rounds, scores: z.size, bias, scatter, points })
+}
