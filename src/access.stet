@@ -3,6 +3,7 @@ import error
 import server/http
 import server/private_rows { Private }
 import server/saved_state { Tx }
+import ./action { Action }
 import ./lot { Lot }
 import ./pair { Pair, Side }
 import ./round { Round }
@@ -46,6 +47,29 @@ pub fn Viewer.standing(self, state: State, lab: Str) -> Standing {
   if rounds == 0 { return Standing {} }
   stored = state.history.get((lab, rounds)) else panic("a history is numbered from 1, with no gaps")
   @step(lab, stored).standing
+}
+
+pub fn Viewer.action(self, lab: Str, stored: Private<Action>) -> Action {
+  error.found(@read(lab, stored))
+}
+
+// Only the latest action can be waiting.
+pub fn Viewer.has_action_waiting(self, state: State, lab: Str) -> Bool {
+  sent = state.actions.count_under(lab)
+  if sent == 0 { return false }
+  stored = state.actions.get((lab, sent)) else panic("actions are numbered from 1, with no gaps")
+  @action(lab, stored).state() is :waiting
+}
+
+// For what a laboratory has to do itself, and the coordinator can't do for it.
+pub fn Viewer.check_is_lab(self, lab: Str) {
+  claim succeeds == (not @is_coordinator and @id == lab)
+
+  if @is_coordinator {
+    fail error.forbidden("only the laboratory itself can do this")
+  }
+
+  if @id != lab { fail error.not_found() }
 }
 
 // To a laboratory, a round that it isn't in doesn't exist.

@@ -37,7 +37,13 @@ fn register(coordinator: Staff<Text>, request: Request, new: NewLab) -> Response
   })
 }
 
-pub data LabView is Json { id: Text, name: Text, standing: Standing, trend: Trend }
+pub data LabView is Json {
+  id: Text,
+  name: Text,
+  standing: Standing,
+  trend: Trend,
+  action_waiting: Bool,
+}
 
 fn list(coordinator: Staff<Text>, request: Request, wanted: Wanted) -> Page<LabView> {
   viewer = access.viewer_for(http.caller_of_staff(coordinator))
@@ -60,6 +66,7 @@ pub fn reply_to_show(viewer: Viewer, state: State, id: Str) -> LabView {
     name: viewer.lab(state, id).name,
     standing: viewer.standing(state, id),
     trend: trend.of_lab(viewer, state, id),
+    action_waiting: viewer.has_action_waiting(state, id),
   }
 }
 

@@ -12,6 +12,7 @@ import server/private_rows
 import server/saved_state
 import ./access
 import ./accounts
+import ./actions
 import ./entries
 import ./labs
 import ./privacy
@@ -34,6 +35,7 @@ fn add_routes(edit router: http.Router<Text>) {
 
   accounts.add_routes(edit router)
   labs.add_routes(edit router)
+  actions.add_routes(edit router)
   rounds.add_routes(edit router)
   entries.add_routes(edit router)
   samples.add_routes(edit router)

@@ -1,9 +1,10 @@
-// Proves that no reply to a GET, and no refusal of a report, depends on a secret. Each proof
-// changes the secret in the stored data, and compares the replies from before and after. Nothing
-// calls them.
+// Proves that no reply to a GET, and no refusal of a report or an action, depends on a secret. Each
+// proof changes the secret in the stored data, and compares the replies from before and after.
+// Nothing calls them.
 import error
 import server/private_rows { Private }
 import ./access { Viewer }
+import ./actions { ActionView }
 import ./entries { Entries }
 import ./labs { LabView, PastRound }
 import ./lot { Lot }
@@ -19,31 +20,35 @@ import ./trays { Tray }
 pub spec fn covers(route: Str) -> Bool {
   route is "GET /healthz" | "GET /labs" | "GET /labs/:id" | "GET /labs/:id/history" | "GET /rounds"
     | "GET /rounds/:id" | "GET /rounds/:id/entries" | "GET /rounds/:id/samples"
-    | "GET /rounds/:id/results"
+    | "GET /rounds/:id/results" | "GET /labs/:id/actions"
 }
 
-// Every GET route that reads the stored data, and the one write that a laboratory makes to it.
+// Every GET route that reads the stored data, and the two writes that a laboratory makes to it.
 pub type Asked =
   | labs(wanted: Wanted)
   | lab(id: Text)
   | history(id: Text, wanted: Wanted)
+  | actions(id: Text, wanted: Wanted)
   | rounds(wanted: Wanted)
   | round(id: Text)
   | entries(id: Text)
   | samples(id: Text)
   | results(id: Text)
   | report(id: Text, code: Text, trays: List<Tray>, now: Moment)
+  | action(id: Text)
 
 type Reply =
   | labs(Page<LabView>)
   | lab(LabView)
   | history(Page<PastRound>)
+  | actions(Page<ActionView>)
   | rounds(Page<RoundView>)
   | round(RoundView)
   | entries(Entries)
   | samples(Samples)
   | results(Results)
   | accepted(Side)
+  | sent(number: Int)
   | refused(error.Error)
 
 fn reply_or_fail(viewer: Viewer, state: State, asked: Asked) -> Reply {
@@ -51,6 +56,7 @@ fn reply_or_fail(viewer: Viewer, state: State, asked: Asked) -> Reply {
     :labs(wanted) => :labs(labs.reply_to_list(viewer, state, wanted))
     :lab(id) => :lab(labs.reply_to_show(viewer, state, id))
     :history(id, wanted) => :history(labs.reply_to_history(viewer, state, id, wanted))
+    :actions(id, wanted) => :actions(actions.reply_to_list(viewer, state, id, wanted))
     :rounds(wanted) => :rounds(rounds.reply_to_list(viewer, state, wanted))
     :round(id) => :round(rounds.reply_to_show(viewer, state, id))
     :entries(id) => :entries(entries.reply_to_list(viewer, state, id))
@@ -58,6 +64,10 @@ fn reply_or_fail(viewer: Viewer, state: State, asked: Asked) -> Reply {
     :results(id) => :results(results.reply_to_show(viewer, state, id))
     :report(id, code, trays, now) =>
       :accepted(samples.check_report(viewer, state, id, code, trays, now))
+    :action(id) => {
+      viewer.check_is_lab(id)
+      :sent(actions.check_action(viewer, state))
+    }
   }
 }
 

@@ -122,6 +122,10 @@ pub fn pass_lots(coordinator: TestClient, round: Str) {
   }
 }
 
+pub fn send_action(sender: TestClient, lab: Str, text: Str) -> Reply {
+  sender.post("/labs/{lab}/actions", json.object().put("text", text).finish())
+}
+
 pub fn close_round(coordinator: TestClient, round: Str) -> Reply {
   coordinator.post("{round}/close", "")
 }

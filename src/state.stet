@@ -1,10 +1,11 @@
 // The stored data, and the rules that every change to it has to follow.
-part closing_rules, late_failure_rules
+part action_rules, closing_rules, late_failure_rules
 
 import unicode
 import server/private_rows { Private }
 import server/saved_state { Tx }
 import server/store
+import ./action { Action }
 import ./codes { Codes }
 import ./consensus
 import ./grading { Mark }
@@ -91,6 +92,9 @@ pub type State {
 
   // By laboratory and a number, which counts its rounds from 1 in the order that they closed.
   pub history: store.Table<(Text, Int), Private<Step>, store.InMemory, StepIndexes> = store.Table(),
+
+  // By laboratory and a number, which counts its actions from 1 in the order that they were sent.
+  pub actions: store.Table<(Text, Int), Private<Action>> = store.Table(),
 }
 
 pub State is store.Tables
@@ -127,7 +131,7 @@ pub State is saved_state.Stored {
   // The routes refuse a bad request themselves. These are for the day that one has a bug.
   fn rules(before: State, after: State, edit tx: Tx) {
     // A new table won't compile until it's listed here.
-    State { labs, rounds, entries, reports, outcomes, history } = after
+    State { labs, rounds, entries, reports, outcomes, history, actions } = after
     is_coordinator = tx.role >= coordinator_role
 
     labs_are_registered = labs.all_changes(before.labs, (id, _, lab) => {
@@ -331,6 +335,30 @@ pub State is saved_state.Stored {
     kept_missing_only_when_due =
       tx.keeps_rule("no report is marked as missing before the deadline", missing_only_when_due)
     proved require kept_missing_only_when_due
+
+    own_actions = actions.all_changes(before.actions, ((lab, number), old_action, _) => {
+      old_action is not none
+        or (lab == tx.user_id
+          and not is_coordinator
+          and after.is_next_action(before, lab, number, tx.now))
+    })
+
+    kept_own_actions =
+      tx.keeps_rule("only its own laboratory sends an action, and one at a time", own_actions)
+    proved require kept_own_actions
+
+    actions_are_kept = actions.all_old_rows(before.actions, _ => false)
+    kept_actions_are_kept = tx.keeps_rule("no action is changed or removed", actions_are_kept)
+    proved require kept_actions_are_kept
+
+    // Grades and standings are read from these three tables alone.
+    actions_stand_apart = actions.all_changes(before.actions, (_, _, _) => false)
+      or (rounds.all_changes(before.rounds, (_, _, _) => false)
+        and outcomes.all_changes(before.outcomes, (_, _, _) => false)
+        and history.all_changes(before.history, (_, _, _) => false))
+    kept_actions_stand_apart =
+      tx.keeps_rule("an action changes no grade or standing", actions_stand_apart)
+    proved require kept_actions_stand_apart
 
     // This one is only proved. It's what `late_failures_never_hurt` rests on.
     if not tx.skips_proof {

@@ -405,3 +405,52 @@ test "a late failure corrects each standing from its round on, and nothing else 
       == rule
   }
 }
+
+const recalibrated = Action { text: "Recalibrated the germinator", sent_at: Moment.epoch() }
+
+fn State.set_action(edit self, number: Int, action: Action, owner: Str = "north") {
+  @actions.put(("north", number), Private(owner, action))
+}
+
+test "only its own laboratory sends an action, and one at a time" {
+  rule = "only its own laboratory sends an action, and one at a time"
+  var before = with_round()
+  expect broken_by("north", before, state => state.set_action(1, recalibrated)) is none
+  for other in ["south", "coordinator"] {
+    expect broken_by(other, before, state => state.set_action(1, recalibrated)) == rule
+  }
+
+  expect broken(
+    before,
+    state => state.actions.put(("coordinator", 1), Private("coordinator", recalibrated)),
+  ) == rule
+
+  backdated = Action { ..recalibrated, sent_at: Moment.epoch() - 1ms }
+  expect broken_by("north", before, state => state.set_action(1, backdated)) == rule
+  expect broken_by("north", before, state => state.set_action(1, recalibrated, "south")) == rule
+  expect broken_by("north", before, state => state.set_action(2, recalibrated)) == rule
+  before.set_action(1, recalibrated)
+  expect broken_by("north", before, state => state.set_action(2, recalibrated)) == rule
+}
+
+test "no action is changed or removed" {
+  rule = "no action is changed or removed"
+  var before = with_round()
+  before.set_action(1, recalibrated)
+  who = each("north", "coordinator")
+  reworded = Action { ..recalibrated, text: "Did nothing" }
+  expect broken_by(who, before, state => state.set_action(1, reworded)) == rule
+  expect broken_by(who, before, state => state.actions.remove(("north", 1))) == rule
+}
+
+test "an action changes no grade or standing" {
+  // The other rules allow a standing that's wrong to be put right at any time.
+  var before = with_due_round()
+  before.close()
+  before.mark(neither)
+  before.add_step("north", warned)
+  expect broken_by("north", before, state => {
+    state.set_action(1, recalibrated)
+    state.add_step("north", Standing {})
+  }) == "an action changes no grade or standing"
+}

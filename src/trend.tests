@@ -15,6 +15,7 @@ test "three rounds that are each on target show a small, steady bias" {
   with_server(() => {
     var ring = Ring()
     expect ring.show().json_at("trend") == `{"finding":"too_few","rounds":[],"scores":0}`
+    expect ring.show().json_at("action_waiting") == "false"
     ring.play([(56, 57), (55, 56)])
     third = ring.open()
     ring.report(third, 58, 56)

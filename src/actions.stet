@@ -1,0 +1,69 @@
+// The routes by which a laboratory answers its trend with a corrective action.
+import error
+import json { Json }
+import server/http { Later, Request, Response, SignedIn }
+import server/private_rows { Private }
+import server/saved_state { Tx }
+import server/verbs { Verbs }
+import ./access { Viewer }
+import ./action { Action, ActionState, Statement }
+import ./paging { Page, Wanted }
+import ./state { database, State }
+import ./trend
+
+pub fn add_routes(edit router: http.Router<Text>) {
+  router.write("POST /labs/:id/actions", send)
+  router.read("GET /labs/:id/actions", list)
+}
+
+pub data ActionView is Json { number: Int, text: Text, sent_at: Moment, state: ActionState }
+
+fn view(number: Int, action: Action) -> ActionView {
+  ActionView { number, text: action.text, sent_at: action.sent_at, state: action.state() }
+}
+
+data NewAction is Json { text: Statement }
+
+fn send(caller: SignedIn<Text>, request: Request, id: Str, new: Later<NewAction>) -> Response {
+  database.write(request, caller, (state, tx) => {
+    access.writer_for(tx).check_is_lab(id)
+    http.json_of(201, file_action(edit state, edit tx, new.read().text))
+  })
+}
+
+// Saves it as the caller's own.
+fn file_action(edit state: State, edit tx: Tx, text: Statement) -> ActionView {
+  number = check_action(access.writer_for(tx), state)
+  action = Action { text, sent_at: tx.now }
+  state.actions.insert((tx.user_id, number), Private(tx.user_id, action))
+  view(number, action)
+}
+
+// Refuses unless the laboratory has a finding to answer, and returns its action's number.
+pub fn check_action(viewer: Viewer, state: State) -> Int {
+  if viewer.has_action_waiting(state, viewer.id) {
+    fail error.conflict("an action is already waiting for a decision", code: "action_waiting")
+  }
+
+  if trend.of_lab(viewer, state, viewer.id).finding is :steady | :too_few {
+    fail error.conflict("the trend has no finding to answer", code: "no_finding")
+  }
+
+  state.actions.count_under(viewer.id) + 1
+}
+
+fn list(caller: SignedIn<Text>, request: Request, id: Str, wanted: Wanted) -> Page<ActionView> {
+  viewer = access.viewer_for(caller)
+  database.read(request, state => reply_to_list(viewer, state, id, wanted))
+}
+
+// The latest comes first.
+pub fn reply_to_list(viewer: Viewer, state: State, id: Str, wanted: Wanted) -> Page<ActionView> {
+  _ = viewer.lab(state, id)
+  latest_first = state.actions.all().under(id).reversed()
+  page = latest_first.page(wanted.from, wanted.limit, ((_, number), stored) => {
+    view(number, viewer.action(id, stored))
+  })
+
+  Page { items: page.items, next: page.next }
+}

@@ -1,0 +1,91 @@
+import time
+import server/scenarios { day, kill, move_clock, Reply, start }
+import ./main
+import ./scenes { coordinator_settings, refusal, send_action }
+import ./trend_scenes { Ring }
+
+with scenarios
+
+fn with_server(scene: fn()) {
+  scenarios.run(main.main, settings: coordinator_settings, scene)
+}
+
+// Central has had three rounds, and reads high.
+fn reading_high() -> Ring {
+  var ring = Ring()
+  ring.play([(56, 57), (55, 56), (58, 56)])
+  ring
+}
+
+fn Ring.send(self, text: Str = "Recalibrated the germinator") -> Reply {
+  send_action(@central().client, @central().id, text)
+}
+
+fn Ring.actions_path(self) -> Text { "/labs/{@central().id}/actions" }
+fn Ring.actions(self) -> Reply { @central().client.get(@actions_path()) }
+fn Ring.is_waiting(self) -> Bool { @show().json_at("action_waiting") == "true" }
+
+// All that a request about an action could change.
+fn Ring.everything(self) -> List<Text> {
+  [@coordinator.get("/labs").body, @history().body, @actions().body]
+}
+
+test "a laboratory with a finding sends an action, which waits" {
+  (a, b) = each((56, 57), (45, 45), (56, 44))
+  with_server(() => {
+    var ring = Ring()
+    ring.play([(a, b); 2])
+    expect refusal(ring.send()) == "409 no_finding"
+    ring.play([(a, b)])
+    expect ring.actions().body == `{"items":[],"next":null}`
+    trend = ring.trend()
+
+    move_clock(day)
+    began = time.format(Clock.now())
+    sent = ring.send(" Recalibrated\n")
+    at = sent.text_at("sent_at")
+    expect sent.status() == 201 and began <= at <= time.format(Clock.now())
+    expect at.size == ring.coordinator.get(ring.round(1)).text_at("closed_at").size
+    expect sent.body.replace(at, "")
+      == `{"number":1,"text":" Recalibrated\n","sent_at":"","state":"waiting"}`
+    kill()
+    start([])
+
+    expect refusal(ring.send()) == "409 action_waiting"
+    expect ring.is_waiting() and ring.trend() == trend
+    expect ring.actions().int_at("items.size") == 1
+      and ring.actions().json_at("items.0") == sent.body
+    expect ring.coordinator.get(ring.actions_path()).body == ring.actions().body
+    listed = ring.coordinator.get("/labs")
+    for lab in 0..5 {
+      expect listed.json_at("items.{lab}.action_waiting") == "{lab == 4}"
+    }
+  })
+}
+
+test "an action needs its own laboratory, a text and a finding, and a refusal changes nothing" {
+  with_server(() => {
+    ring = reading_high()
+    (central, other) = (ring.central(), ring.labs[0])
+    before = ring.everything()
+    for text in ["", "   ", "\u{a0}\n", "é".repeat(2_001)] {
+      expect ring.send(text).status() == 400
+    }
+
+    expect central.client.post(ring.actions_path(), `{}`).status() == 400
+    for text in ["Recalibrated", ""] {
+      expect send_action(ring.coordinator, central.id, text).status() == 403
+      expect send_action(other.client, central.id, text).status() == 404
+    }
+
+    expect other.client.get(ring.actions_path()).status() == 404
+    expect ring.coordinator.get("/labs/nobody/actions").status() == 404
+    expect refusal(send_action(other.client, other.id, "Recalibrated")) == "409 no_finding"
+    expect ring.everything() == before
+
+    // The longest text still fits in a request when each character is escaped.
+    longest = `{"text":"` + `\ud83c\udf31`.repeat(2_000) + `"}`
+    expect central.client.post(ring.actions_path(), longest).status() == 201
+    expect ring.actions().text_at("items.0.text") == "🌱".repeat(2_000)
+  })
+}
