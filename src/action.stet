@@ -1,11 +1,16 @@
-// A corrective action: what a laboratory says it has done about its trend.
+// A corrective action: what a laboratory says it has done about its trend, and the answer.
 import unicode
 
 pub type Statement = Text
   where not unicode.trim(it).is_empty() and it.char_count() <= 2_000, "needs 1 to 2,000 characters"
 
-pub data Action { text: Statement, sent_at: Moment }
+pub data Decision { is_accepted: Bool, comment: Statement, at: Moment }
 
-pub type ActionState = waiting
+pub data Action { text: Statement, sent_at: Moment, decision: Decision? = none }
 
-pub fn Action.state(self) -> ActionState { :waiting }
+pub type ActionState = waiting | accepted | declined
+
+pub fn Action.state(self) -> ActionState {
+  decision = @decision else return :waiting
+  if decision.is_accepted { :accepted } else { :declined }
+}

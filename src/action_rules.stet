@@ -11,6 +11,14 @@ pub fn State.action_of(self, lab: Str, number: Int) -> Action? {
 fn State.is_next_action(self, before: State, lab: Str, number: Int, now: Moment) -> Bool {
   action = @action_of(lab, number) else return false
   number == before.actions.count_under(lab) + 1
-    and (number == 1 or before.action_of(lab, number - 1)?.state() is not some(:waiting))
+    and (number == 1 or before.action_of(lab, number - 1)?.decision is not none)
     and action.sent_at == now
+    and action.decision is none
+}
+
+// Whether this action was waiting, and all that has changed is that it was decided now.
+fn State.is_decided_now(self, before: State, lab: Str, number: Int, now: Moment) -> Bool {
+  action = @action_of(lab, number) else return false
+  before.action_of(lab, number) == Action { ..action, decision: none }
+    and action.decision?.at == now
 }

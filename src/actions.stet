@@ -1,12 +1,13 @@
-// The routes by which a laboratory answers its trend with a corrective action.
+// The routes by which a laboratory answers its trend with a corrective action, and the coordinator
+// decides on it.
 import error
 import json { Json }
-import server/http { Later, Request, Response, SignedIn }
+import server/http { Later, Request, Response, SignedIn, Staff }
 import server/private_rows { Private }
 import server/saved_state { Tx }
 import server/verbs { Verbs }
 import ./access { Viewer }
-import ./action { Action, ActionState, Statement }
+import ./action { Action, ActionState, Decision, Statement }
 import ./paging { Page, Wanted }
 import ./state { database, State }
 import ./trend
@@ -14,12 +15,27 @@ import ./trend
 pub fn add_routes(edit router: http.Router<Text>) {
   router.write("POST /labs/:id/actions", send)
   router.read("GET /labs/:id/actions", list)
+  router.write("PUT /labs/:id/actions/:number/decision", decide)
 }
 
-pub data ActionView is Json { number: Int, text: Text, sent_at: Moment, state: ActionState }
+pub data ActionView is Json {
+  number: Int,
+  text: Text,
+  sent_at: Moment,
+  state: ActionState,
+  comment: Text?,
+  decided_at: Moment?,
+}
 
 fn view(number: Int, action: Action) -> ActionView {
-  ActionView { number, text: action.text, sent_at: action.sent_at, state: action.state() }
+  ActionView {
+    number,
+    text: action.text,
+    sent_at: action.sent_at,
+    state: action.state(),
+    comment: action.decision?.comment,
+    decided_at: action.decision?.at,
+  }
 }
 
 data NewAction is Json { text: Statement }
@@ -66,4 +82,37 @@ pub fn reply_to_list(viewer: Viewer, state: State, id: Str, wanted: Wanted) -> P
   })
 
   Page { items: page.items, next: page.next }
+}
+
+data Answer is Json { accepted: Bool, comment: Statement }
+
+fn decide(
+  coordinator: Staff<Text>,
+  request: Request,
+  id: Str,
+  number: Int,
+  answer: Answer,
+) -> Response {
+  database.write(request, coordinator, (state, tx) => {
+    decision = Decision { is_accepted: answer.accepted, comment: answer.comment, at: tx.now }
+    http.json_of(200, save_decision(access.writer_for(tx), edit state, id, number, decision))
+  })
+}
+
+// It doesn't matter whether the finding that the action answers is still there.
+fn save_decision(
+  viewer: Viewer,
+  edit state: State,
+  lab: Str,
+  number: Int,
+  decision: Decision,
+) -> ActionView {
+  var action = viewer.action(lab, error.found(state.actions.get((lab, number))))
+  if action.decision is not none {
+    fail error.conflict("the action has already been decided", code: "decided")
+  }
+
+  action.decision = decision
+  state.actions.put((lab, number), Private(lab, action))
+  view(number, action)
 }

@@ -1,7 +1,7 @@
 import time
 import server/scenarios { day, kill, move_clock, Reply, start }
 import ./main
-import ./scenes { coordinator_settings, refusal, send_action }
+import ./scenes { coordinator_settings, decide_action, fail_late, refusal, send_action }
 import ./trend_scenes { Ring }
 
 with scenarios
@@ -19,6 +19,10 @@ fn reading_high() -> Ring {
 
 fn Ring.send(self, text: Str = "Recalibrated the germinator") -> Reply {
   send_action(@central().client, @central().id, text)
+}
+
+fn Ring.decide(self, number: Int, accepted: Bool, comment: Str = "Thank you") -> Reply {
+  decide_action(@coordinator, @central().id, number, accepted, comment)
 }
 
 fn Ring.actions_path(self) -> Text { "/labs/{@central().id}/actions" }
@@ -87,5 +91,69 @@ test "an action needs its own laboratory, a text and a finding, and a refusal ch
     longest = `{"text":"` + `\ud83c\udf31`.repeat(2_000) + `"}`
     expect central.client.post(ring.actions_path(), longest).status() == 201
     expect ring.actions().text_at("items.0.text") == "🌱".repeat(2_000)
+  })
+}
+
+test "a decision needs the coordinator, a comment and an action, and a refusal changes nothing" {
+  with_server(() => {
+    ring = reading_high()
+    central = ring.central()
+    expect ring.send("é".repeat(2_000)).status() == 201
+    before = ring.everything()
+    for lab in [central, ring.labs[0]] {
+      expect decide_action(lab.client, central.id, 1, true).status() == 403
+    }
+
+    for answer in [`{"accepted":true}`, `{"accepted":false}`, `{"comment":"Thank you"}`] {
+      expect ring.coordinator.put("{ring.actions_path()}/1/decision", answer).status() == 400
+    }
+
+    for comment in ["", "   ", "é".repeat(2_001)] {
+      expect ring.decide(1, true, comment).status() == 400
+    }
+
+    for number in [-1, 0, 2] { expect ring.decide(number, true).status() == 404 }
+    for lab in [ring.labs[0].id, "nobody"] {
+      expect decide_action(ring.coordinator, lab, 1, true).status() == 404
+    }
+
+    expect ring.everything() == before
+    expect ring.decide(1, true, "é".repeat(2_000)).status() == 200
+  })
+}
+
+test "an action is decided once, even if its finding has gone, and the list has the latest first" {
+  with_server(() => {
+    ring = reading_high()
+    trend = ring.trend()
+    sent_at = ring.send().text_at("sent_at")
+    move_clock(day)
+    began = time.format(Clock.now())
+    declined = ring.decide(1, false, "Which germinator?")
+    at = declined.text_at("decided_at")
+    expect declined.status() == 200 and began <= at <= time.format(Clock.now())
+    expect at.size == sent_at.size
+    expect declined.body.replace(sent_at, "").replace(at, "")
+      == `{"number":1,"text":"Recalibrated the germinator","sent_at":"","state":"declined",`
+        + `"comment":"Which germinator?","decided_at":""}`
+    expect ring.trend() == trend and not ring.is_waiting()
+
+    expect ring.send("The one by the window").int_at("number") == 2
+    expect fail_late(ring.coordinator, ring.round(1), "a").status() == 200
+    expect ring.trend() == `{finding:too_few,rounds:[3,2,1],scores:5}`
+    expect refusal(ring.send()) == "409 action_waiting"
+    accepted = ring.decide(2, true)
+    expect accepted.status() == 200 and accepted.text_at("state") == "accepted"
+    expect refusal(ring.send()) == "409 no_finding"
+    for number in [1, 2] { expect refusal(ring.decide(number, true)) == "409 decided" }
+
+    kill()
+    start([])
+    expect ring.actions().body
+      == `{"items":[` + "{accepted.body},{declined.body}" + `],"next":null}`
+    first = ring.coordinator.get("{ring.actions_path()}?limit=1")
+    expect first.int_at("items.size") == 1 and first.json_at("items.0") == accepted.body
+    expect ring.coordinator.get("{ring.actions_path()}?limit=1&from={first.text_at("next")}").body
+      == `{"items":[` + declined.body + `],"next":null}`
   })
 }

@@ -55,7 +55,8 @@ fn main() {
   http_config = http.Config {
     max_body: 65_536,
     staff_role: coordinator_role,
-    logged_params: ["id", "lab", "lot"],  // The log shows these, so a sample's :code isn't one.
+    // The log shows these, so a sample's :code isn't one.
+    logged_params: ["id", "lab", "lot", "number"],
   }
 
   // Check the settings first, since opening the data may upgrade it, and that can't be undone.

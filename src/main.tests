@@ -89,6 +89,7 @@ fn set_up_customer(name: Str) -> Customer {
     staff_only: [
       "GET POST /labs",
       "POST /labs/:id/invitation",
+      "PUT /labs/:id/actions/:number/decision",
       "POST /rounds",
       "/rounds/:id/entries/*",
       "/rounds/:id/lots/*",

@@ -126,6 +126,17 @@ pub fn send_action(sender: TestClient, lab: Str, text: Str) -> Reply {
   sender.post("/labs/{lab}/actions", json.object().put("text", text).finish())
 }
 
+pub fn decide_action(
+  coordinator: TestClient,
+  lab: Str,
+  number: Int,
+  accepted: Bool,
+  comment: Str = "Thank you",
+) -> Reply {
+  answer = json.object().put("accepted", accepted).put("comment", comment).finish()
+  coordinator.put("/labs/{lab}/actions/{number}/decision", answer)
+}
+
 pub fn close_round(coordinator: TestClient, round: Str) -> Reply {
   coordinator.post("{round}/close", "")
 }

@@ -347,8 +347,14 @@ pub State is saved_state.Stored {
       tx.keeps_rule("only its own laboratory sends an action, and one at a time", own_actions)
     proved require kept_own_actions
 
-    actions_are_kept = actions.all_old_rows(before.actions, _ => false)
-    kept_actions_are_kept = tx.keeps_rule("no action is changed or removed", actions_are_kept)
+    actions_are_kept = actions.all_changes(before.actions, ((lab, number), old_action, _) => {
+      old_action is none or (is_coordinator and after.is_decided_now(before, lab, number, tx.now))
+    })
+
+    kept_actions_are_kept = tx.keeps_rule(
+      "an action changes only by a coordinator's one decision, and none is removed",
+      actions_are_kept,
+    )
     proved require kept_actions_are_kept
 
     // Grades and standings are read from these three tables alone.

@@ -2,6 +2,7 @@
 // would notice if a rule were weakened or removed. Each names the rule that has to refuse it, or
 // else another rule could hide the loss.
 import ./access
+import ./action { Decision }
 import ./closing
 import ./late_failure
 import ./lot { LateFailure, Uniformity }
@@ -407,6 +408,8 @@ test "a late failure corrects each standing from its round on, and nothing else 
 }
 
 const recalibrated = Action { text: "Recalibrated the germinator", sent_at: Moment.epoch() }
+const thanks = Decision { is_accepted: true, comment: "Thank you", at: Moment.epoch() }
+const accepted = Action { ..recalibrated, decision: thanks }
 
 fn State.set_action(edit self, number: Int, action: Action, owner: Str = "north") {
   @actions.put(("north", number), Private(owner, action))
@@ -429,18 +432,37 @@ test "only its own laboratory sends an action, and one at a time" {
   expect broken_by("north", before, state => state.set_action(1, backdated)) == rule
   expect broken_by("north", before, state => state.set_action(1, recalibrated, "south")) == rule
   expect broken_by("north", before, state => state.set_action(2, recalibrated)) == rule
+  expect broken_by("north", before, state => state.set_action(1, accepted)) == rule
   before.set_action(1, recalibrated)
   expect broken_by("north", before, state => state.set_action(2, recalibrated)) == rule
+  before.set_action(1, accepted)
+  expect broken_by("north", before, state => state.set_action(2, recalibrated)) is none
 }
 
-test "no action is changed or removed" {
-  rule = "no action is changed or removed"
+test "an action changes only by a coordinator's one decision, and none is removed" {
+  rule = "an action changes only by a coordinator's one decision, and none is removed"
   var before = with_round()
   before.set_action(1, recalibrated)
   who = each("north", "coordinator")
   reworded = Action { ..recalibrated, text: "Did nothing" }
   expect broken_by(who, before, state => state.set_action(1, reworded)) == rule
   expect broken_by(who, before, state => state.actions.remove(("north", 1))) == rule
+
+  expect broken(before, state => state.set_action(1, accepted)) is none
+  expect broken_by("north", before, state => state.set_action(1, accepted)) == rule
+  backdated = Decision { ..thanks, at: Moment.epoch() - 1ms }
+  for wrong in [
+    Action { ..reworded, decision: thanks },
+    Action { ..accepted, decision: backdated },
+  ] {
+    expect broken(before, state => state.set_action(1, wrong)) == rule
+  }
+
+  before.set_action(1, accepted)
+  declined = Action { ..accepted, decision: Decision { ..thanks, is_accepted: false } }
+  for again in [recalibrated, declined] {
+    expect broken(before, state => state.set_action(1, again)) == rule
+  }
 }
 
 test "an action changes no grade or standing" {
