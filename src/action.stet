@@ -6,7 +6,9 @@ pub type Statement = Text
 
 pub data Decision { is_accepted: Bool, comment: Statement, at: Moment }
 
-pub data Action { text: Statement, sent_at: Moment, decision: Decision? = none }
+// `stamp` is an id that was made as it was sent, so just the rounds that opened later have ids that
+// sort after it. A time wouldn't do, since two can tie and the clock can be set back.
+pub data Action { text: Statement, sent_at: Moment, stamp: Text, decision: Decision? = none }
 
 pub type ActionState = waiting | accepted | declined
 

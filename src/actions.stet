@@ -50,7 +50,7 @@ fn send(caller: SignedIn<Text>, request: Request, id: Str, new: Later<NewAction>
 // Saves it as the caller's own.
 fn file_action(edit state: State, edit tx: Tx, text: Statement) -> ActionView {
   number = check_action(access.writer_for(tx), state)
-  action = Action { text, sent_at: tx.now }
+  action = Action { text, sent_at: tx.now, stamp: tx.new_id() }
   state.actions.insert((tx.user_id, number), Private(tx.user_id, action))
   view(number, action)
 }

@@ -144,6 +144,7 @@ test "an action is decided once, even if its finding has gone, and the list has 
     expect refusal(ring.send()) == "409 action_waiting"
     accepted = ring.decide(2, true)
     expect accepted.status() == 200 and accepted.text_at("state") == "accepted"
+    expect ring.trend() == `{finding:too_few,rounds:[],scores:0}`
     expect refusal(ring.send()) == "409 no_finding"
     for number in [1, 2] { expect refusal(ring.decide(number, true)) == "409 decided" }
 
@@ -155,5 +156,75 @@ test "an action is decided once, even if its finding has gone, and the list has 
     expect first.int_at("items.size") == 1 and first.json_at("items.0") == accepted.body
     expect ring.coordinator.get("{ring.actions_path()}?limit=1&from={first.text_at("next")}").body
       == `{"items":[` + declined.body + `],"next":null}`
+  })
+}
+
+test "an accepted action leaves only the rounds that opened after it was sent" {
+  with_server(() => {
+    var ring = reading_high()
+    fourth = ring.open()
+    sent = ring.send()
+    expect sent.status() == 201
+      and sent.int_at("number") == 1
+      and sent.text_at("state") == "waiting"
+    expect ring.is_waiting()
+    ring.play([(50, 50)])
+    ring.report(fourth, 70, 70)
+    ring.close(fourth)
+    expect ring.trend()
+      == `{finding:reads_high,rounds:[4,5,3,2,1],scores:10,bias:1.20,scatter:0.30,points:6.00}`
+    (standing, history) = (ring.show().json_at("standing"), ring.history().body)
+    expect ring.show().text_at("standing.status") == "warned"
+
+    expect ring.decide(1, true).status() == 200
+    expect ring.trend() == `{finding:too_few,rounds:[5],scores:2}` and not ring.is_waiting()
+    expect ring.show().json_at("standing") == standing and ring.history().body == history
+    expect ring.coordinator.get("/labs").int_at("items.0.trend.scores") == 10
+
+    ring.play([(50, 50); 2])
+    expect ring.trend()
+      == `{finding:steady,rounds:[7,6,5],scores:6,bias:0.00,scatter:0.00,points:0.00}`
+    before = ring.everything()
+    kill()
+    start([])
+    expect ring.everything() == before
+  })
+}
+
+test "the latest accepted action counts, whatever waits or is declined after it" {
+  with_server(() => {
+    var ring = reading_high()
+    expect ring.send().status() == 201 and ring.decide(1, true).status() == 200
+    ring.play([(44, 44); 3])
+    trend = `{finding:reads_low,rounds:[6,5,4],scores:6,bias:-1.20,scatter:0.00,points:-6.00}`
+    expect ring.send().status() == 201 and ring.trend() == trend
+    expect ring.decide(2, false).status() == 200 and ring.trend() == trend
+
+    expect ring.send().status() == 201
+    ring.play([(50, 50)])
+    expect ring.decide(3, true).status() == 200
+    expect ring.trend() == `{finding:too_few,rounds:[7],scores:2}`
+  })
+}
+
+fn set_clock_back(restarts: Bool) {
+  if restarts { kill() }
+  move_clock(-1h)
+  if restarts { start([]) }
+}
+
+test "a fresh start goes by what came first, even if the clock is set back" {
+  restarts = each(false, true)
+  with_server(() => {
+    var ring = reading_high()
+    fourth = ring.open()
+    set_clock_back(restarts)
+    expect ring.send().status() == 201
+    set_clock_back(restarts)
+    ring.play([(50, 50)])
+    expect ring.decide(1, true).status() == 200
+    ring.report(fourth, 70, 70)
+    ring.close(fourth)
+    expect ring.trend() == `{finding:too_few,rounds:[5],scores:2}`
   })
 }

@@ -407,7 +407,12 @@ test "a late failure corrects each standing from its round on, and nothing else 
   }
 }
 
-const recalibrated = Action { text: "Recalibrated the germinator", sent_at: Moment.epoch() }
+const recalibrated = Action {
+  text: "Recalibrated the germinator",
+  sent_at: Moment.epoch(),
+  stamp: "summer",
+}
+
 const thanks = Decision { is_accepted: true, comment: "Thank you", at: Moment.epoch() }
 const accepted = Action { ..recalibrated, decision: thanks }
 

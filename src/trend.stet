@@ -34,14 +34,27 @@ data Reading { z: Score, points: Figure }
 data ScoredRound { id: Text, readings: List<Reading> } where 1 <= readings.size <= 2
 
 pub fn of_lab(viewer: Viewer, state: State, lab: Str) -> Trend {
-  summarize(latest_rounds(viewer, state, lab))
+  summarize(latest_rounds(viewer, state, lab, fresh_start(viewer, state, lab)))
+}
+
+// The stamp of the latest action that was accepted.
+fn fresh_start(viewer: Viewer, state: State, lab: Str) -> Text? {
+  for row in state.actions.all().under(lab).reversed() {
+    action = viewer.action(lab, row.value())
+    if action.state() is :accepted { return action.stamp }
+  }
+
+  none
 }
 
 // The last rounds to close in which the laboratory still has a score, latest first.
-fn latest_rounds(viewer: Viewer, state: State, lab: Str) -> List<ScoredRound> {
+fn latest_rounds(viewer: Viewer, state: State, lab: Str, start: Text?) -> List<ScoredRound> {
   var rounds = List<ScoredRound>()
   for row in state.history.all().under(lab).reversed() {
     step = viewer.step(lab, row.value())
+
+    // Rounds close in any order, so one that opened since the start may come after this one.
+    if start is some(stamp) and step.round_id < stamp { continue }
     readings = readings_in(viewer, state, step)
     if not readings.is_empty() { rounds.push(ScoredRound { id: step.round_id, readings }) }
     if rounds.size == max_rounds { break }
