@@ -1,12 +1,13 @@
 // Each scene is played twice, with only a secret changed, and fails if a laboratory is sent
 // anything different by any route.
-import server/scenarios { Reply, TestClient }
+import server/scenarios { checkpoint, Reply, TestClient, wait }
 import server/two_worlds
 import ./main
 import ./scenes {
   add_labs, check_lot, close_round, coordinator_settings, excuse, five_in_a_round, ids, log_in,
-  new_round, open_round, pass_lots, report, sample_codes, TestLab,
+  new_round, open_round, pass_lots, report, sample_codes, send_action, TestLab, decide_action,
 }
+import ./trend_scenes { Ring }
 
 with scenarios
 
@@ -15,13 +16,15 @@ fn with_server(scene: fn()) {
 }
 
 // These are the writes that the search can't make up by itself.
-fn try_writes(lab: TestClient, round: Str) {
+fn try_writes(own: TestLab, round: Str) {
+  lab = own.client
   for code in sample_codes(lab, round) {
     expect report(lab, round, code, 90).status() == 200
     expect lab.put("{round}/samples/{code}", `{"trays":[]}`).status() == 400
   }
 
   expect close_round(lab, round).status() == 403
+  expect send_action(lab, own.id, "Recalibrated").status() == 409
 }
 
 test "until closing, a laboratory can't tell what the lots are called" {
@@ -40,7 +43,7 @@ test "until closing, a laboratory can't tell what the lots are called" {
       ),
     )
 
-    try_writes(labs[0].client, "/rounds/" + opened.text_at("id"))
+    try_writes(labs[0], "/rounds/" + opened.text_at("id"))
   })
 }
 
@@ -54,7 +57,7 @@ test "until closing, a laboratory can't tell whether the lots passed, failed or 
       check_lot(coordinator, round, "b", passed)
     })
 
-    try_writes(labs[0].client, round)
+    try_writes(labs[0], round)
   })
 }
 
@@ -86,5 +89,38 @@ test "even after closing, a laboratory can't tell who else took part, or who did
     )
 
     expect excuse(labs[2].client, "/rounds/" + played.text_at("id"), labs[5]).status() == 403
+  })
+}
+
+test "a laboratory can't tell that another has sent an action, or what came of it" {
+  set_time_limit(5m)
+  is_accepted = each(none, some(true))
+  two_worlds.run(with_server, worlds => {
+    var ring = Ring()
+    ring.play([(56, 57); 3])
+    (central, other) = (ring.central(), ring.labs[0])
+    _ = worlds.secretly(owner: central.client, outsiders: [other.client], () => {
+      sent = send_action(central.client, central.id, "Recalibrated the germinator")
+      decide_action(ring.coordinator, central.id, 1, is_accepted else return sent)
+    })
+
+    expect send_action(other.client, central.id, "Recalibrated").status() == 404
+    expect send_action(other.client, other.id, "Recalibrated").status() == 409
+  })
+}
+
+test "neither an action's text nor a comment is logged, even if it's refused" {
+  with_server(() => {
+    var ring = Ring()
+    ring.play([(56, 57); 3])
+    (central, since) = (ring.central(), checkpoint())
+    for (times, sent, decided) in [(201, 400, 400), (1, 201, 200), (1, 409, 409)] {
+      text = "germinator".repeat(times)
+      expect send_action(central.client, central.id, text).status() == sent
+      expect decide_action(ring.coordinator, central.id, 1, true, text).status() == decided
+    }
+
+    wait(2s)
+    expect since.was_logged("POST /labs/:id/actions") and not since.was_logged("germinator")
   })
 }

@@ -4,8 +4,8 @@ import server/access_test { Customer }
 import server/request_search
 import server/scenarios { anonymous, day, kill, start, wait }
 import ./scenes {
-  add_lab, check_lot, close_round, coordinator_settings, join, log_in, open_round, register, report,
-  sample_codes,
+  add_lab, check_lot, close_round, coordinator_settings, join, log_in, open_round, report,
+  decide_action, ids, pass_lots, report_all, send_action, sample_codes,
 }
 
 with scenarios
@@ -72,8 +72,20 @@ fn set_up_customer(name: Str) -> Customer {
   coordinator = log_in("coordinator")
   lab = add_lab(coordinator, name)
   spare = log_in(name)
-  others = List.filled_by(4, at => register(coordinator, "other {name} {at}"))
-  labs = [copy lab.id] + others
+  members = [copy lab] + List.filled_by(4, at => add_lab(coordinator, "other {name} {at}"))
+  labs = ids(members)
+
+  // Its finding lets it send actions. The first is declined, so that it can send another.
+  for number in 3..=5 {
+    round = open_round(coordinator, "{name} {number}", labs)
+    report_all(coordinator, round, members, [(56, 57), (50, 50), (50, 50), (50, 50), (50, 50)])
+    pass_lots(coordinator, round)
+    expect close_round(coordinator, round).status() == 204
+  }
+
+  expect send_action(lab.client, lab.id, "{name} recalibrated").status() == 201
+  expect decide_action(coordinator, lab.id, 1, false, "What did {name} do?").status() == 200
+
   (closed, open) =
     (open_round(coordinator, "{name} 1", labs), open_round(coordinator, "{name} 2", labs))
   for round in [closed, open] {

@@ -5,7 +5,7 @@ import ./main
 import ./pair { Pair }
 import ./scenes {
   add_labs, check_lot, close_round, coordinator_settings, five_in_a_round, ids, log_in, new_round,
-  refusal, report, sample_codes, TestLab,
+  refusal, report, sample_codes, send_action, TestLab,
 }
 
 with scenarios
@@ -104,7 +104,10 @@ test "neither another laboratory nor the coordinator can tell what was reported"
       () => report(lab, round, code, 35),
     )
 
-    for outsider in [labs[1].client, coordinator] { _ = close_round(outsider, round) }
+    for outsider in [labs[1].client, coordinator] {
+      _ = close_round(outsider, round)
+      for about in labs[..2] { _ = send_action(outsider, about.id, "Recalibrated") }
+    }
   })
 }
 
