@@ -1,7 +1,11 @@
+import json
+import random { Rng }
+import tasks
 import time
 import server/scenarios { day, kill, move_clock, Reply, start }
 import ./main
-import ./scenes { coordinator_settings, decide_action, fail_late, refusal, send_action }
+import ./model { Counts, ModelRound, Part }
+import ./scenes { coordinator_settings, excuse, decide_action, fail_late, refusal, send_action }
 import ./trend_scenes { Ring }
 
 with scenarios
@@ -226,5 +230,118 @@ test "a fresh start goes by what came first, even if the clock is set back" {
     ring.report(fourth, 70, 70)
     ring.close(fourth)
     expect ring.trend() == `{finding:too_few,rounds:[5],scores:2}`
+  })
+}
+
+test "whatever fails, of two actions sent together only one is saved, and it isn't lost" {
+  set_time_limit(5m)
+  with_server(() => {
+    ring = reading_high()
+    replies = simulate(() => tasks.map_index(2, at => ring.send("Attempt {at}")))
+    saved = ring.actions()
+    expect saved.int_at("items.size") == if ring.is_waiting() { 1 } else { 0 }
+    for reply in replies {
+      if reply.end is :status(201) { expect saved.json_at("items.0") == reply.body }
+    }
+  })
+}
+
+test "whatever fails, of two decisions made together only one holds, and the trend follows it" {
+  set_time_limit(5m)
+  with_server(() => {
+    ring = reading_high()
+    expect ring.send().status() == 201
+    replies = simulate(() => tasks.map_index(2, at => ring.decide(1, at == 0)))
+    saved = ring.actions()
+    for reply in replies {
+      if reply.end is :status(200) { expect saved.json_at("items.0") == reply.body }
+    }
+
+    state = saved.text_at("items.0.state")
+    expect ring.is_waiting() == (state == "waiting")
+    expect ring.show().int_at("trend.scores") == if state == "accepted" { 0 } else { 6 }
+  })
+}
+
+// What the model knows of Central. Rounds are places in `rounds`, which is in the order that they
+// opened. `waiting` and `start` say how many had opened when an action was sent.
+data Story {
+  rounds: List<ModelRound> = [],
+  open: List<Int> = [],
+  closed: List<Int> = [],
+  sent: Int = 0,
+  waiting: Int? = none,
+  start: Int = 0,
+}
+
+fn Story.trend_json(self, ring: Ring) -> Text {
+  model.trend_json(@closed.filter(at => at >= @start).map(at => {
+    model.scored(ring.rounds[at].trim_prefix("/rounds/"), @rounds[at], @rounds[at].parts[4])
+  }))
+}
+
+fn part_with(counts: [Int?; 2]) -> Part {
+  trays = List.filled_by(2, lot => counts[lot].map(normal => {
+    List.filled(1, Counts { normal, abnormal: 0, ungerminated: 100 - normal })
+  }))
+
+  Part { is_excused: true, trays: [trays[0], trays[1]] }
+}
+
+// Opens a round and reports on it. Central is excused, and may leave a sample out.
+fn Story.open_round(edit self, edit ring: Ring, edit rng: Rng, usual: Int) {
+  counts = List.filled_by(2, _ => if rng.below(8) == 0 { none } else { some(usual + rng.below(9)) })
+  round = ring.open()
+  ring.report(round, counts[0], counts[1])
+  expect excuse(ring.coordinator, round, ring.central()).status() == 200
+  parts = List.filled(4, part_with([50, 50])) + [part_with([counts[0], counts[1]])]
+  @open.push(@rounds.size)
+  @rounds.push(ModelRound { sown: 100, passed: [true, true], parts })
+}
+
+fn Story.send(edit self, ring: Ring) {
+  finding = json.parse(@trend_json(ring)).at("finding").text()
+  reply = ring.send()
+  if @waiting is not none {
+    expect refusal(reply) == "409 action_waiting"
+  } else if finding is "steady" | "too_few" {
+    expect refusal(reply) == "409 no_finding"
+  } else {
+    @sent += 1
+    @waiting = @rounds.size
+    expect reply.status() == 201 and reply.int_at("number") == @sent
+  }
+}
+
+test "over many rounds, failures and actions, a trend agrees with a plain model" (seed: u64) {
+  set_time_limit(5m)
+  with_server(() => {
+    var rng = random.new(seed), ring = Ring(), story = Story {}
+    usual = [39, 41, 51, 53][rng.below(4)]
+    for _ in 0..80 {
+      match rng.below(12) {
+        0..=3 if story.open.size < 3 => story.open_round(edit ring, edit rng, usual)
+        0..=7 => {
+          if story.open.is_empty() { continue }
+          at = story.open.remove(rng.below(story.open.size))
+          ring.close(ring.rounds[at])
+          story.closed.push(at)
+        }
+        8 => {
+          (at, lot) = (rng.choice(story.closed) else continue, rng.below(2))
+          expect fail_late(ring.coordinator, ring.rounds[at], ["a", "b"][lot]).status() == 200
+          story.rounds[at].passed[lot] = false
+        }
+        9 | 10 => story.send(ring)
+        else => {
+          (opened, is_accepted) = (story.waiting.take() else continue, rng.below(2) == 0)
+          expect ring.decide(story.sent, is_accepted).status() == 200
+          if is_accepted { story.start = opened }
+        }
+      }
+
+      expect ring.show().json_at("trend") == story.trend_json(ring)
+      expect ring.is_waiting() == (story.waiting is not none)
+    }
   })
 }
