@@ -44,6 +44,15 @@ fn main() {
   for number in 1..=abandoned_rounds { _ = play_round(coordinator, labs, number, false) }
   check(all_are(coordinator, labs, "warned"), "everyone is warned")
 
+  // No round has a score, so each trend looks through the whole of a history.
+  asked = Clock.monotonic()
+  listed = coordinator.get("/labs?limit=200").json()
+  Console.print("A page of trends took {Clock.monotonic() - asked}.")
+  check(
+    listed.at("items").items().filter(lab => lab.at("trend").at("scores").int() == 0).size == 200,
+    "a full page has no scores",
+  )
+
   began = Clock.monotonic()
   put(coordinator, "/rounds/{first}/lots/a/uniformity", `{"passed":false,"reason":"Damp"}`)
   Console.print("The late failure took {Clock.monotonic() - began}.")

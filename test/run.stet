@@ -12,7 +12,7 @@ pub const lab_count = 1_000
 data Login is Json { name: Text, password: Text }
 data Joining is Json { invitation: Text, password: Text }
 data Session is Json { token: Text }
-data Registered is Json { id: Text, name: Text, invitation: Text }
+pub data Registered is Json { id: Text, name: Text, invitation: Text }
 data Tray is Json { normal: Int, abnormal: Int, ungerminated: Int }
 
 // Starts the server, and waits until it says that it's ready.
@@ -51,21 +51,24 @@ pub fn put(client: web.Client, path: Url, body: Str) {
   _ = client.request(path, web.Request { method: "PUT", body: :bytes("application/json", body) })
 }
 
-fn open_round(coordinator: web.Client, labs: [Registered]) -> Text {
+pub fn open_round(coordinator: web.Client, labs: [Registered], number: Int = 1) -> Text {
   round = json.object()
     .put("title", "The largest round")
     .put("due", time.format(Clock.now() + 24h))
     .object("sowing", json.object().put("trays", 40).put("seeds_per_tray", 1_000))
-    .object("lots", json.object().put("a", "wheat").put("b", "barley"))
+    .object("lots", json.object().put("a", "wheat {number}").put("b", "barley {number}"))
     .put("labs", labs.map(lab => copy lab.id))
     .finish()
   coordinator.post("/rounds", :bytes("application/json", round)).json().at("id").text()
 }
 
-fn join_and_report(lab: Registered, round: Str, normal: Int) {
+pub fn join(lab: Registered) -> web.Client {
   joining = json.encode(Joining { invitation: lab.invitation, password: "{lab.name} password" })
   _ = stranger().post("/join", :bytes("application/json", joining))
-  client = log_in(lab.name)
+  log_in(lab.name)
+}
+
+pub fn report(client: web.Client, round: Str, normal: Int) {
   trays = List.filled(40, Tray { normal, abnormal: 10, ungerminated: 990 - normal })
   for sample in client.get("/rounds/{round}/samples").json().at("samples").items() {
     put(
@@ -92,7 +95,7 @@ pub fn play(reporting: Int) {
   round = open_round(coordinator, labs)
   for at, lab in labs {
     if at < reporting {
-      join_and_report(lab, round, if at == 0 { 950 } else { 900 })
+      report(join(lab), round, if at == 0 { 950 } else { 900 })
     } else {
       put(coordinator, "/rounds/{round}/entries/{lab.id}/excused", `{"is_excused":true}`)
     }
