@@ -51,6 +51,9 @@ fn list(coordinator: Staff<Text>, request: Request, wanted: Wanted) -> Page<LabV
 }
 
 pub fn reply_to_list(viewer: Viewer, state: State, wanted: Wanted) -> Page<LabView> {
+  // The route has checked this, but privacy.stet's proofs don't see that.
+  if not viewer.is_coordinator { fail error.forbidden() }
+
   ids = state.labs.all().page(wanted.from, wanted.limit, (id, _) => copy id)
   Page { items: ids.items.map(id => reply_to_show(viewer, state, id)), next: ids.next }
 }

@@ -15,6 +15,7 @@ import ./rounds { RoundView }
 import ./samples { Samples }
 import ./state { Entry, Report, report_key, State }
 import ./trays { Tray }
+import ./trend
 
 // Every GET route has to be here, and have a case in `Asked` unless it reads nothing.
 pub spec fn covers(route: Str) -> Bool {
@@ -91,6 +92,7 @@ pub fn lots_are_hidden(
   before = reply(viewer, state, asked)
   round.lots = other_lots
   state.rounds.put(id, round)
+  proof trend.only_closings_matter(old state, state)
   after = reply(viewer, state, asked)
   prove identical(before, after) by { cases asked }
   proof_only(identical(before, after))
@@ -143,6 +145,7 @@ pub fn codes_are_anonymous(
 
   before = reply(viewer, state, asked)
   state.entries.put((id, lab), Private(lab, other_entry))
+  proof trend.only_closings_matter(old state, state)
   after = reply(viewer, state, asked)
   proof_only(identical(before, after))
 }

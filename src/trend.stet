@@ -1,13 +1,16 @@
 // A laboratory's trend over its last few rounds, which shows a bias too small for one round to
 // show. It's worked out whenever it's asked for and never saved, so a late failure moves it at
 // once.
+part proofs/trend
+
 import json { Json }
 import ./access { Viewer }
 import ./consensus { Figure, median }
 import ./grading { Score }
 import ./lot
 import ./pair { Side }
-import ./state { State, Step }
+import ./round { Round }
+import ./state { Outcome, State, Step }
 
 const max_rounds = 6
 const min_scores = 6
@@ -33,8 +36,21 @@ data Reading { z: Score, points: Figure }
 
 data ScoredRound { id: Text, readings: List<Reading> } where 1 <= readings.size <= 2
 
+// A round that has closed, and what the laboratory found in it.
+pub data ClosedRound { id: Text, round: Round, outcome: Outcome }
+
 pub fn of_lab(viewer: Viewer, state: State, lab: Str) -> Trend {
-  summarize(latest_rounds(viewer, state, lab, fresh_start(viewer, state, lab)))
+  require viewer.is_coordinator or viewer.id == lab
+
+  rounds = latest_rounds(viewer, state, lab, fresh_start(viewer, state, lab)) catch _ {
+    panic("a laboratory can read its own rows, and the rounds in its history")
+  }
+
+  of_rounds(rounds)
+}
+
+fn of_rounds(rounds: [ClosedRound]) -> Trend {
+  summarize(rounds.map(closed => ScoredRound { id: closed.id, readings: closed.readings() }))
 }
 
 // The stamp of the latest action that was accepted.
@@ -48,31 +64,49 @@ fn fresh_start(viewer: Viewer, state: State, lab: Str) -> Text? {
 }
 
 // The last rounds to close in which the laboratory still has a score, latest first.
-fn latest_rounds(viewer: Viewer, state: State, lab: Str, start: Text?) -> List<ScoredRound> {
-  var rounds = List<ScoredRound>()
-  for row in state.history.all().under(lab).reversed() {
-    step = viewer.step(lab, row.value())
+fn latest_rounds(viewer: Viewer, state: State, lab: Str, start: Text?) -> List<ClosedRound> {
+  claim if succeeds {
+    result == rounds_that_count(state, lab, start, state.history.count_under(lab), 6)
+  }
 
-    // Rounds close in any order, so one that opened since the start may come after this one.
+  steps = state.history.count_under(lab)
+  var rounds = List<ClosedRound>()
+  for number in reverse 1..steps + 1 {
+    invariant rounds.size < 6
+    invariant rounds + rounds_that_count(state, lab, start, number - 1, 6 - rounds.size)
+      == rounds_that_count(state, lab, start, steps, 6)
+
+    stored =
+      state.history.get((lab, number)) else panic("a history is numbered from 1, with no gaps")
+    step = viewer.step(lab, stored)
+
+    // Rounds close in any order, so one that opened since the start may be behind this one.
     if start is some(stamp) and step.round_id < stamp { continue }
-    readings = readings_in(viewer, state, step)
-    if not readings.is_empty() { rounds.push(ScoredRound { id: step.round_id, readings }) }
+    closed = closed_round(viewer, state, step)
+    if not closed.readings().is_empty() { rounds.push(closed) }
     if rounds.size == max_rounds { break }
   }
 
   rounds
 }
 
-fn readings_in(viewer: Viewer, state: State, step: Step) -> List<Reading> {
+fn closed_round(viewer: Viewer, state: State, step: Step) -> ClosedRound {
   round = viewer.round(state, step.round_id)
+  if not round.is_closed() { panic("a step is saved when its round closes") }
   outcome =
     state.outcomes.get((step.round_id, step.code)) else panic("a step is saved with its outcome")
-  marks = lot.marks_now(round.lots, outcome.marks)
+  ClosedRound { id: step.round_id, round, outcome }
+}
+
+fn ClosedRound.readings(self) -> List<Reading> {
+  claim result.is_empty() == not (@counts(:a) or @counts(:b))
+
+  marks = lot.marks_now(@round.lots, @outcome.marks)
   Side.all.filter_map(side => {
     z = try marks.at(side).score()
-    count = outcome.counts.at(side)?.normal else panic("a score comes from a count")
-    found = round.lots.at(side).consensus else panic("a score comes from a consensus")
-    Reading { z, points: found.points(count, round.sowing.seeds()) }
+    count = @outcome.counts.at(side)?.normal else panic("a score comes from a count")
+    found = @round.lots.at(side).consensus else panic("a score comes from a consensus")
+    Reading { z, points: found.points(count, @round.sowing.seeds()) }
   })
 }
 
