@@ -49,6 +49,18 @@ fn send(caller: SignedIn<Text>, request: Request, id: Str, new: Later<NewAction>
 
 // Saves it as the caller's own.
 fn file_action(edit state: State, edit tx: Tx, text: Statement) -> ActionView {
+  claim if succeeds {
+    trend.of_rounds(trend.rounds_in_trend(old state, tx.user_id)).finding is :reads_high
+      | :reads_low | :erratic
+  }
+
+  // It's saved as it was sent.
+  claim if succeeds {
+    state.action_of(tx.user_id, result.number) is some(action)
+      and action.text == text
+      and result == view(result.number, action)
+  }
+
   number = check_action(access.writer_for(tx), state)
   action = Action { text, sent_at: tx.now, stamp: tx.new_id() }
   state.actions.insert((tx.user_id, number), Private(tx.user_id, action))
@@ -75,6 +87,13 @@ fn list(caller: SignedIn<Text>, request: Request, id: Str, wanted: Wanted) -> Pa
 
 // The latest comes first.
 pub fn reply_to_list(viewer: Viewer, state: State, id: Str, wanted: Wanted) -> Page<ActionView> {
+  claim if succeeds { viewer.is_coordinator or viewer.id == id }
+  claim if succeeds {
+    every item in result.items {
+      state.action_of(id, item.number) is some(action) and item == view(item.number, action)
+    }
+  }
+
   _ = viewer.lab(state, id)
   latest_first = state.actions.all().under(id).reversed()
   page = latest_first.page(wanted.from, wanted.limit, ((_, number), stored) => {
@@ -107,6 +126,12 @@ fn save_decision(
   number: Int,
   decision: Decision,
 ) -> ActionView {
+  // It's saved as it was given, and for that action alone.
+  claim if succeeds {
+    state.action_of(lab, number)?.decision == decision
+      and state.actions.differs_only_at((old state).actions, (lab, number))
+  }
+
   var action = viewer.action(lab, error.found(state.actions.get((lab, number))))
   if action.decision is not none {
     fail error.conflict("the action has already been decided", code: "decided")

@@ -135,6 +135,9 @@ pub fn Consensus.score(self, count: Seeds) -> Figure {
 // How many percentage points of the seeds sown a count is above the median, rounded toward zero.
 pub fn Consensus.points(self, count: Seeds, sown: Seeds) -> Figure {
   require sown > 0
+  claim result.units.abs() * sown <= 100 * (100 * count - @median.units).abs()
+  claim (result.units.abs() + 1) * sown > 100 * (100 * count - @median.units).abs()
+  claim if 100 * count >= @median.units { result.units >= 0 } else { result.units <= 0 }
 
   Figure.units(100 * (100 * count - @median.units) / sown)
 }

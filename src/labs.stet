@@ -51,6 +51,8 @@ fn list(coordinator: Staff<Text>, request: Request, wanted: Wanted) -> Page<LabV
 }
 
 pub fn reply_to_list(viewer: Viewer, state: State, wanted: Wanted) -> Page<LabView> {
+  claim if succeeds { viewer.is_coordinator }
+
   // The route has checked this, but privacy.stet's proofs don't see that.
   if not viewer.is_coordinator { fail error.forbidden() }
 
@@ -64,6 +66,8 @@ fn show(caller: SignedIn<Text>, request: Request, id: Str) -> LabView {
 }
 
 pub fn reply_to_show(viewer: Viewer, state: State, id: Str) -> LabView {
+  claim if succeeds { viewer.is_coordinator or viewer.id == id }
+
   LabView {
     id,
     name: viewer.lab(state, id).name,

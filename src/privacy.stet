@@ -4,6 +4,7 @@
 import error
 import server/private_rows { Private }
 import ./access { Viewer }
+import ./action { Action }
 import ./actions { ActionView }
 import ./entries { Entries }
 import ./labs { LabView, PastRound }
@@ -92,9 +93,10 @@ pub fn lots_are_hidden(
   before = reply(viewer, state, asked)
   round.lots = other_lots
   state.rounds.put(id, round)
-  proof trend.only_closings_matter(old state, state)
+  proof trend.same_rounds_in_trends(old state, state)
   after = reply(viewer, state, asked)
   prove identical(before, after) by { cases asked }
+
   proof_only(identical(before, after))
 }
 
@@ -145,7 +147,29 @@ pub fn codes_are_anonymous(
 
   before = reply(viewer, state, asked)
   state.entries.put((id, lab), Private(lab, other_entry))
-  proof trend.only_closings_matter(old state, state)
+  proof trend.same_rounds_in_trends(old state, state)
+  after = reply(viewer, state, asked)
+  prove identical(before, after) by { cases asked }
+
+  proof_only(identical(before, after))
+}
+
+// An action makes no difference to any reply about a round, or to any history. The four replies
+// that read the actions are refused to other laboratories, as their own claims say.
+pub fn actions_stand_apart(
+  edit state: State,
+  viewer: Viewer,
+  asked: Asked,
+  lab: Str,
+  number: Int,
+  action: Action,
+) -> ProofOnly<Bool> fails nothing {
+  claim result
+
+  if asked is :labs(_) | :lab(_) | :actions(_, _) | :action(_) { return proof_only(true) }
+
+  before = reply(viewer, state, asked)
+  state.actions.put((lab, number), Private(lab, action))
   after = reply(viewer, state, asked)
   proof_only(identical(before, after))
 }

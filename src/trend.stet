@@ -41,6 +41,7 @@ pub data ClosedRound { id: Text, round: Round, outcome: Outcome }
 
 pub fn of_lab(viewer: Viewer, state: State, lab: Str) -> Trend {
   require viewer.is_coordinator or viewer.id == lab
+  claim result == of_rounds(rounds_in_trend(state, lab))
 
   rounds = latest_rounds(viewer, state, lab, fresh_start(viewer, state, lab)) catch _ {
     panic("a laboratory can read its own rows, and the rounds in its history")
@@ -49,14 +50,29 @@ pub fn of_lab(viewer: Viewer, state: State, lab: Str) -> Trend {
   of_rounds(rounds)
 }
 
-fn of_rounds(rounds: [ClosedRound]) -> Trend {
-  summarize(rounds.map(closed => ScoredRound { id: closed.id, readings: closed.readings() }))
+pub fn of_rounds(rounds: [ClosedRound]) -> Trend {
+  claim result.rounds == rounds.map(closed => copy closed.id)
+
+  summarize(scores_in(rounds))
+}
+
+fn scores_in(rounds: [ClosedRound]) -> List<ScoredRound> {
+  rounds.map(closed => ScoredRound { id: closed.id, readings: closed.readings() })
 }
 
 // The stamp of the latest action that was accepted.
 fn fresh_start(viewer: Viewer, state: State, lab: Str) -> Text? {
-  for row in state.actions.all().under(lab).reversed() {
-    action = viewer.action(lab, row.value())
+  claim if succeeds {
+    result == latest_stamp(state, lab, state.actions.count_under(lab))
+  }
+
+  sent = state.actions.count_under(lab)
+  for number in reverse 1..sent + 1 {
+    invariant latest_stamp(state, lab, number - 1) == latest_stamp(state, lab, sent)
+
+    stored =
+      state.actions.get((lab, number)) else panic("actions are numbered from 1, with no gaps")
+    action = viewer.action(lab, stored)
     if action.state() is :accepted { return action.stamp }
   }
 
@@ -100,6 +116,12 @@ fn closed_round(viewer: Viewer, state: State, step: Step) -> ClosedRound {
 
 fn ClosedRound.readings(self) -> List<Reading> {
   claim result.is_empty() == not (@counts(:a) or @counts(:b))
+  claim result.size == Side.all.count(side => @counts(side))
+  claim every reading in result {
+    any side: Side {
+      @counts(side) and @outcome.marks.at(side).score() == reading.z
+    }
+  }
 
   marks = lot.marks_now(@round.lots, @outcome.marks)
   Side.all.filter_map(side => {
@@ -111,6 +133,24 @@ fn ClosedRound.readings(self) -> List<Reading> {
 }
 
 fn summarize(rounds: [ScoredRound]) -> Trend {
+  claim result.scores == readings_of(rounds).size
+  claim (result.finding is :too_few) == (result.scores < 6)
+  claim every figure in [result.bias, result.scatter, result.points] {
+    (figure is none) == (result.scores < 6)
+  }
+
+  claim if result.bias is some(bias)
+      and result.scatter is some(scatter)
+      and result.points is some(points) {
+    is_median(bias.units, readings_of(rounds).map(reading => reading.z.units))
+      and is_median(
+        scatter.units,
+        readings_of(rounds).map(reading => (reading.z.units - bias.units).abs()),
+      )
+      and is_median(points.units, readings_of(rounds).map(reading => reading.points.units))
+      and result.finding == finding(bias.units, scatter.units)
+  }
+
   ids = rounds.map(round => copy round.id)
   readings = rounds.flat_map(round => copy round.readings)
   if readings.size < min_scores {
@@ -130,6 +170,11 @@ fn summarize(rounds: [ScoredRound]) -> Trend {
 }
 
 fn finding(bias: Int, scatter: Int) -> Finding {
+  claim (result is :reads_high) == (bias >= 100 and bias > scatter)
+  claim (result is :reads_low) == (bias <= -100 and -bias > scatter)
+  claim (result is :erratic) == (scatter >= 120 and bias.abs() <= scatter)
+  claim result is not :too_few
+
   if bias.abs() >= bias_limit and bias.abs() > scatter {
     return if bias > 0 { :reads_high } else { :reads_low }
   }

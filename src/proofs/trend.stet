@@ -14,13 +14,15 @@ spec fn round_at(state: State, lab: Str, number: Int) -> ClosedRound? {
 }
 
 // Going back from step `number`, the first `room` rounds that have a score and aren't set aside.
-pub spec fn rounds_that_count(
+spec fn rounds_that_count(
   state: State,
   lab: Str,
   start: Text?,
   number: Int,
   room: Int,
 ) -> [ClosedRound] {
+  claim result.size <= max(room, 0)
+
   if number <= 0 or room <= 0 { return [] }
   if round_at(state, lab, number) is some(closed)
       and (closed.counts(:a) or closed.counts(:b))
@@ -29,6 +31,69 @@ pub spec fn rounds_that_count(
   } else {
     rounds_that_count(state, lab, start, number - 1, room)
   }
+}
+
+// Going back from action `number`, the stamp of the first that was accepted.
+spec fn latest_stamp(state: State, lab: Str, number: Int) -> Text? {
+  if number <= 0 { return none }
+  if state.action_of(lab, number) is some(action) and action.decision?.is_accepted == true {
+    action.stamp
+  } else {
+    latest_stamp(state, lab, number - 1)
+  }
+}
+
+pub spec fn rounds_in_trend(state: State, lab: Str) -> [ClosedRound] {
+  start = latest_stamp(state, lab, state.actions.count_under(lab))
+  rounds_that_count(state, lab, start, state.history.count_under(lab), 6)
+}
+
+spec fn readings_of(rounds: [ScoredRound]) -> [Reading] {
+  rounds.flat_map(round => copy round.readings)
+}
+
+// At least half of the values are on each side of it, or on it.
+spec fn is_median(middle: Int, values: [Int]) -> Bool {
+  2 * values.count(value => value <= middle) >= values.size
+    and 2 * values.count(value => value >= middle) >= values.size
+}
+
+// If the scores of every round but one are within some range, so is the bias.
+pub proof fn one_round_cannot_drag(rounds: [ClosedRound], wild: Int, low: Figure, high: Figure) {
+  require every at, closed in rounds {
+    at == wild or every side: Side {
+      if closed.counts(side) and closed.outcome.marks.at(side) is :scored(z) { low <= z <= high }
+    }
+  }
+
+  claim if of_rounds(rounds) returns trend and trend.bias is some(bias) { low <= bias <= high }
+
+  if scores_in(rounds) returns scored {
+    few_are_outside(scored, wild, low, high)
+    most_are_inside(readings_of(scored), low, high)
+    prove if summarize(scored) returns trend and trend.bias is some(bias) { low <= bias <= high }
+  }
+}
+
+// Two scores are too few to carry a median of six or more.
+proof fn most_are_inside(readings: [Reading], low: Figure, high: Figure) {
+  require readings.count(reading => not (low <= reading.z <= high)) <= 2
+  claim every middle: Int {
+    if readings.size >= 6 and is_median(middle, readings.map(reading => reading.z.units)) {
+      low.units <= middle <= high.units
+    }
+  }
+}
+
+proof fn few_are_outside(rounds: [ScoredRound], wild: Int, low: Figure, high: Figure) {
+  require every at, round in rounds {
+    at == wild or every reading in round.readings { low <= reading.z <= high }
+  }
+
+  claim readings_of(rounds).count(reading => not (low <= reading.z <= high))
+    <= if 0 <= wild < rounds.size { 2 } else { 0 }
+
+  if rounds.size > 0 { few_are_outside(rounds[..rounds.size - 1], wild, low, high) }
 }
 
 spec fn have_same_closings(one: State, other: State) -> Bool {
@@ -40,19 +105,21 @@ spec fn have_same_closings(one: State, other: State) -> Bool {
     }
 }
 
-// Which rounds are in a trend depends on the closed rounds alone.
-pub proof fn only_closings_matter(one: State, other: State) {
-  require have_same_closings(one, other)
-  claim every lab: Text {
-    every start: Text? {
-      every number: Int {
-        rounds_that_count(one, lab, start, number, 6)
-          == rounds_that_count(other, lab, start, number, 6)
-      }
-    }
-  } by {
-    same_rounds(one, other, lab, start, number, 6)
+// Which rounds are in a trend depends on the closed rounds and the actions alone.
+pub proof fn same_rounds_in_trends(one: State, other: State) {
+  require have_same_closings(one, other), identical(one.actions, other.actions)
+  claim every lab: Text { rounds_in_trend(one, lab) == rounds_in_trend(other, lab) } by {
+    same_stamp(one, other, lab, one.actions.count_under(lab))
+    start = latest_stamp(one, lab, one.actions.count_under(lab))
+    same_rounds(one, other, lab, start, one.history.count_under(lab), 6)
   }
+}
+
+proof fn same_stamp(one: State, other: State, lab: Str, number: Int) {
+  require identical(one.actions, other.actions)
+  claim latest_stamp(one, lab, number) == latest_stamp(other, lab, number)
+
+  if number > 0 { same_stamp(one, other, lab, number - 1) }
 }
 
 proof fn same_rounds(one: State, other: State, lab: Str, start: Text?, number: Int, room: Int) {
