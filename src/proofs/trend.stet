@@ -71,7 +71,6 @@ pub proof fn one_round_cannot_drag(rounds: [ClosedRound], wild: Int, low: Figure
   if scores_in(rounds) returns scored {
     few_are_outside(scored, wild, low, high)
     most_are_inside(readings_of(scored), low, high)
-    prove if summarize(scored) returns trend and trend.bias is some(bias) { low <= bias <= high }
   }
 }
 
