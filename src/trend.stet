@@ -115,11 +115,11 @@ fn closed_round(viewer: Viewer, state: State, step: Step) -> ClosedRound {
 }
 
 fn ClosedRound.readings(self) -> List<Reading> {
-  claim result.is_empty() == not (@counts(:a) or @counts(:b))
-  claim result.size == Side.all.count(side => @counts(side))
+  claim result.is_empty() == not (@has_score(:a) or @has_score(:b))
+  claim result.size == Side.all.count(side => @has_score(side))
   claim every reading in result {
     any side: Side {
-      @counts(side) and @outcome.marks.at(side).score() == reading.z
+      @has_score(side) and @outcome.marks.at(side).score() == reading.z
     }
   }
 

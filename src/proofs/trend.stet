@@ -2,7 +2,7 @@
 part of trend
 
 // Whether this sample was scored at closing, on a lot that hasn't failed since.
-spec fn ClosedRound.counts(self, side: Side) -> Bool {
+spec fn ClosedRound.has_score(self, side: Side) -> Bool {
   @outcome.marks.at(side) is :scored(_) and @round.lots.at(side).uniformity is not :failed
 }
 
@@ -25,7 +25,7 @@ spec fn rounds_that_count(
 
   if number <= 0 or room <= 0 { return [] }
   if round_at(state, lab, number) is some(closed)
-      and (closed.counts(:a) or closed.counts(:b))
+      and (closed.has_score(:a) or closed.has_score(:b))
       and not (start is some(stamp) and closed.id < stamp) {
     [closed] + rounds_that_count(state, lab, start, number - 1, room - 1)
   } else {
@@ -62,7 +62,7 @@ spec fn is_median(middle: Int, values: [Int]) -> Bool {
 pub proof fn one_round_cannot_drag(rounds: [ClosedRound], wild: Int, low: Figure, high: Figure) {
   require every at, closed in rounds {
     at == wild or every side: Side {
-      if closed.counts(side) and closed.outcome.marks.at(side) is :scored(z) { low <= z <= high }
+      if closed.has_score(side) and closed.outcome.marks.at(side) is :scored(z) { low <= z <= high }
     }
   }
 
