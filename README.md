@@ -3,7 +3,8 @@
 An HTTP service that compares laboratories' sealed results on matching seed samples. A coordinator
 opens a round on two seed lots, and each laboratory gets a coded sample of each and reports its
 counts in private. Closing the round scores everyone against a consensus, says who is biased and who
-is erratic, and moves each laboratory's standing. NOTES.md has the rules.
+is erratic, and moves each laboratory's standing. Across rounds, each laboratory has a trend, which it
+can answer with a corrective action. NOTES.md has the rules.
 
 ## Running it
 
@@ -69,9 +70,12 @@ which is the last page's `next`.
 | `POST /logout`, `PUT /password` | Both | The second takes `{old_password, new_password}` |
 | `POST /labs` | Coordinator | Registers `{name}`, and gives `id` and an `invitation` to hand over |
 | `POST /labs/:id/invitation` | Coordinator | Invites it again, if it has lost its password |
-| `GET /labs` | Coordinator | Every laboratory and its standing, paged |
-| `GET /labs/:id` | Both | Its standing |
+| `GET /labs` | Coordinator | Every laboratory, as in the next row, paged |
+| `GET /labs/:id` | Both | Its `standing`, its `trend`, and `action_waiting` |
 | `GET /labs/:id/history` | Both | Its outcome and standing in each closed round, paged |
+| `POST /labs/:id/actions` | Laboratory | Answers its trend with `{text}`. It's 409 `action_waiting` if one is waiting, or else `no_finding` if the trend is `steady` or `too_few` |
+| `GET /labs/:id/actions` | Both | Its actions, latest first and paged, each `waiting`, `accepted` or `declined` |
+| `PUT /labs/:id/actions/:number/decision` | Coordinator | `{accepted, comment}`. A second decision is 409 `decided` |
 | `POST /rounds` | Coordinator | Opens `{title, due, sowing, lots: {a, b}, labs}`. `sowing` defaults to 4 trays of 100 |
 | `GET /rounds`, `GET /rounds/:id` | Both | The rounds, paged, or one of them |
 | `GET /rounds/:id/entries` | Coordinator | Whose codes are whose, which lot goes in each packet, and who has reported |
@@ -83,7 +87,8 @@ which is the last page's `next`.
 | `GET /rounds/:id/results` | Both | Each lot's consensus, and every laboratory's outcome by code |
 | `GET /healthz` | Anyone | Whether it's up |
 
-A laboratory gets 404 for another laboratory, and for a round that it isn't in.
+A laboratory gets 404 for another laboratory, and for a round that it isn't in. An action's text and
+a decision's comment each have 1 to 2,000 characters, and can't be blank.
 
 ## How it scores
 
@@ -102,6 +107,14 @@ A laboratory gets 404 for another laboratory, and for a round that it isn't in.
   `late_failure: {at, reason}`. Each laboratory's standings are worked out again from that round on. If
   the round is now `ungraded`, it still counts as one that isn't poor for those who were satisfactory
   or questionable at closing, and is skipped for the rest.
+- **Trend.** It uses the last six `rounds` to close in which the laboratory has a `z`, after any late
+  failures. With fewer than six `scores`, its `finding` is `too_few`, and it has no figures. Otherwise
+  `bias` is their median, `scatter` is the median of their distances from that, and `points` is the
+  median of (count − the lot's median) × 100 / seeds sown. It `reads_high` or `reads_low` if the size
+  of `bias` is at least 1 and more than `scatter`. If not, it's `erratic` if `scatter` is at least 1.2,
+  and else `steady`.
+- **Fresh start.** Once an action is accepted, the trend uses only rounds that opened after it was
+  sent. The latest accepted action is the one that counts.
 
 ## What's proved, and what isn't
 
@@ -125,6 +138,10 @@ request is accepted, or how a reply is spelled in JSON. Both of those are only t
 - Outcomes are saved only at closing, and after that the round's entries and saved outcomes never
   change. The round itself changes only by a lot's failing, with a reason and the time of that change.
   No other lot is marked as a late failure.
+- An action is sent only by its own laboratory. It takes the next number, starts as waiting, and can't
+  follow one that's still waiting. It changes only by a coordinator's one decision, and is never
+  removed. Each has the time of its change.
+- Sending or deciding an action changes no round, outcome or standing. A trend is never saved.
 
 **Proved of every saved standing,** in a store that only this service has written:
 - It's what the laboratory's rounds give, in the order of its history, with every failure so far taken
@@ -137,6 +154,8 @@ tested:
 - A report is saved as it was given, under the lot that the coordinator's list has for its code.
 - A uniformity verdict or a late failure is saved as it was given, and for that lot alone. A late
   failure of a lot that has already failed changes nothing.
+- An action is saved with the text that was given, and only if the trend is `reads_high`, `reads_low`
+  or `erratic`. A decision is saved as it was given, and for that action alone.
 
 **Proved of the scoring:**
 - If more than half of the counts lie in some range, then whatever the rest are, the median lies in
@@ -152,12 +171,25 @@ tested:
   The pattern of a single miss, and the figures `bias` and `scatter`, are only tested.
 - One poor round never means probation, two in three always do, and it takes two passes to clear.
 
+**Proved of the trend:**
+- It uses the last six rounds of the laboratory's history that have a score on a lot that hasn't
+  failed. It leaves out those whose ids sort before the one that was made for the latest accepted
+  action. That this id marks the moment of sending is only tested.
+- If the scores of all its rounds but one lie in some range, so does the bias.
+- It's `too_few`, with no figures, exactly when it has fewer than six scores. Otherwise each figure has
+  at least half of its values on each side of it or on it, and the finding follows from the limits.
+  Taking the mean of the middle two, and which count and median go into a sample's points, are only
+  tested.
+
 **Proved of the replies.** These are about the functions that make them. That each route passes its
 real caller to one, and sends what it returns, is only tested:
 - The results are given only for a closed round. They have its lots as saved, and each of its outcomes
   once, in the order of the codes, with the saved counts, the saved scores of each lot that hasn't
   failed, and the grade that those give. A failed lot has no consensus and no scores.
   The word for each mark is only tested, and so are the replies on standings and history.
+- A laboratory's trend and its list of actions are refused to every other laboratory. Each action in
+  the list is one of its own. The list's order, and `action_waiting`, are only tested.
+- Actions make no difference to any history, or to any reply about a round.
 - The counts in a saved report make no difference to anyone but its laboratory, not even to the
   coordinator. Others see only the totals that closing copies into the outcomes.
 - Until closing, the lots' names and verdicts make no difference to a laboratory. Its samples are
@@ -166,9 +198,9 @@ real caller to one, and sends what it returns, is only tested:
 - Which codes another laboratory has makes no difference to a laboratory. For the list of rounds, and
   the coordinator's list of entries, that's only tested.
 
-The last three compare every GET's reply or refusal, and whether a report is refused and why, before
-and after the secret is changed (src/privacy.stet). They say nothing of timing, of the log, or of
-the other routes that write. Tests that play a scene twice compare the replies of those too.
+The last three compare every GET's reply or refusal, and whether a report or an action is refused and
+why, before and after the secret is changed (src/privacy.stet). They say nothing of timing, of the log,
+or of the other routes that write. Tests that play a scene twice compare the replies of those too.
 
 **Proved of the codes:** after its prefix, each character is a fresh random draw, and the function that
 enters a laboratory in a round saves its codes just as they were drawn.
@@ -179,11 +211,13 @@ lot is issued twice.
 **Only tested:**
 - That no reply tells a laboratory who else took part, or anything from another's history, and that
   nothing in a code or in its place in the results follows a laboratory from round to round.
-- That a report's counts and its sample's code stay out of the log.
+- That another laboratory's actions make no difference to what a laboratory is told about itself.
+- That a report's counts, its sample's code, an action's text and a comment stay out of the log.
 - That no invitation, new or replaced, leads to a report that's already sealed.
-- That whole rounds, from the requests to the published JSON, agree with the plain model in
-  src/model.tests.
-- That reports, closings and late failures survive crashes, disk faults and races.
+- That whole rounds and trends, from the requests to the published JSON, agree with the plain model
+  in src/model.tests.
+- That reports, closings, late failures, actions and decisions survive crashes, disk faults and races.
 
-test/run.stet and slow/all_report.stet run the largest round on the built server, and
-test/long_history.stet runs a late failure that corrects 200,000 standings.
+test/run.stet and slow/all_report.stet run the largest round on the built server.
+test/long_history.stet runs a late failure that corrects 200,000 standings, and a page of trends over
+those histories. test/long_actions.stet lists 200 of the longest actions.
