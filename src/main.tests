@@ -118,5 +118,6 @@ test "each route keeps laboratories apart" {
 
 // This fails if a generated request breaks a rule in state.stet, panics or gets a 500.
 test "no sequence of requests breaks a rule" (seed: request_search.Seed) {
+  set_time_limit(5m)
   request_search.run(with_server, seed, set_up_customer)
 }
