@@ -1,7 +1,9 @@
 # Notes
 
 ## Open questions
-None.
+- Should the sowing be correctable once a laboratory has reported? The ticket on corrections doesn't
+  say. A saved report fits only the sowing that it was made for, so keeping it would break rule 2, and
+  discarding or rescaling it would break rules 1 and 7. For now, that correction is refused.
 
 ## Rules that must always hold
 1. Nobody but my laboratory can see or change my counts before the round closes.
@@ -17,10 +19,19 @@ None.
 9. One round, however wild, never takes my trend's bias outside the range of its other scores.
 10. Neither a trend nor a corrective action ever changes a grade or a standing.
 11. Only I and the coordinator see my trend and my actions.
+12. My deadline never moves earlier.
+13. A correction to a round is made whole, or it's refused with a reason and changes nothing.
 
 ## Other rules
 - A round has 5 to 1,000 laboratories and one pair of lots, and a sample has up to 40 trays of up to
-  1,000 seeds. Its laboratories, lots, deadline and sowing are fixed when it opens.
+  1,000 seeds. Its laboratories and lots are fixed when it opens.
+- The coordinator can correct a round's title, deadline and sowing until it closes. A new deadline has
+  to be later than the present one, and in the future. If the present one has passed, that opens
+  reporting again. Giving a field the value that it has is allowed in any open round.
+- A round's first report fixes its sowing, even if it's on a failed lot or from an excused laboratory.
+  A correction with a different sowing is then 409 `has_reports`, even if it has as many seeds in all.
+- A correction is refused for who sent it (401 or 403), then for its form (400), and then with 404,
+  `closed`, `bad_deadline` and `has_reports`, in that order.
 - A lot is issued in one round only, even if that round is abandoned. Names that differ only in case
   or outer spaces are the same lot.
 - The coordinator makes the uniformity check outside the service, and records only that the lot passed
@@ -57,6 +68,7 @@ None.
   text before any 409. A text or a comment is kept as it was sent, outer spaces and all.
 - Once an action is accepted, the trend leaves out every round that had opened when it was sent. That
   goes by the order in which the two were saved, even if the machine's clock was set back in between.
+  A corrected round still opened when it first did.
 - A failed lot's counts are published with the rest, unscored.
 - Figures are cut to two decimal places, toward zero, and the limits apply to the figures shown.
 - A laboratory's name is its login. It has up to 64 bytes of UTF-8, with no slash or outer spaces.
