@@ -88,7 +88,9 @@ test "even after closing, a laboratory can't tell who else took part, or who did
       () => play_among(coordinator, labs, [2, 5, 4, 3, 0]),
     )
 
-    expect excuse(labs[2].client, "/rounds/" + played.text_at("id"), labs[5]).status() == 403
+    round = "/rounds/" + played.text_at("id")
+    expect excuse(labs[2].client, round, labs[5]).status() == 403
+    expect labs[2].client.patch(round, `{"title":"Autumn"}`).status() == 403
   })
 }
 

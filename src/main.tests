@@ -103,6 +103,7 @@ fn set_up_customer(name: Str) -> Customer {
       "POST /labs/:id/invitation",
       "PUT /labs/:id/actions/:number/decision",
       "POST /rounds",
+      "PATCH /rounds/:id",
       "/rounds/:id/entries/*",
       "/rounds/:id/lots/*",
       "POST /rounds/:id/close",

@@ -1,4 +1,4 @@
-// The routes that open a round and show it.
+// The routes that open a round, show it and correct it.
 import error
 import json { Json }
 import unicode
@@ -8,6 +8,7 @@ import server/verbs { Verbs }
 import ./access { Viewer }
 import ./codes
 import ./consensus { min_reports }
+import ./correction { Correction }
 import ./late_failure
 import ./lot { Label, LateFailure, Lot }
 import ./paging { Page, Wanted }
@@ -22,6 +23,7 @@ pub fn add_routes(edit router: http.Router<Text>) {
   router.write("POST /rounds", open)
   router.read("GET /rounds", list)
   router.read("GET /rounds/:id", show)
+  router.write("PATCH /rounds/:id", correct)
 
   // A late failure can correct any number of later standings, and has to do so in one change.
   router.with(http.Options { cpu: 10s }, group => {
@@ -124,6 +126,14 @@ fn show(caller: SignedIn<Text>, request: Request, id: Str) -> RoundView {
 
 pub fn reply_to_show(viewer: Viewer, state: State, id: Str) -> RoundView {
   view(viewer, id, viewer.round(state, id))
+}
+
+fn correct(coordinator: Staff<Text>, request: Request, id: Str, given: Correction) -> Response {
+  database.write(request, coordinator, (state, tx) => {
+    viewer = access.writer_for(tx)
+    round = correction.save(viewer, edit state, id, given, tx.now)
+    http.json_of(200, view(viewer, id, round))
+  })
 }
 
 // A reason goes with a failure after closing, and with nothing else.

@@ -151,14 +151,22 @@ pub State is saved_state.Stored {
       tx.keeps_rule("only a coordinator changes a round or its entries", coordinator_runs_rounds)
     proved require kept_coordinator_runs_rounds
 
-    terms_are_fixed = rounds.all_changes(before.rounds, (_, old_round, new_round) => {
+    deadlines_only_extend = rounds.all_changes(before.rounds, (_, old_round, new_round) => {
       was = old_round else return true
-      new_round is some(round) and round.due == was.due and round.sowing == was.sowing
+      new_round is some(round) and round.due >= was.due
     })
 
-    kept_terms_are_fixed =
-      tx.keeps_rule("a round keeps its deadline and its sowing", terms_are_fixed)
-    proved require kept_terms_are_fixed
+    kept_deadlines_only_extend =
+      tx.keeps_rule("no round is removed, and no deadline moves earlier", deadlines_only_extend)
+    proved require kept_deadlines_only_extend
+
+    sowing_is_fixed = rounds.all_changes(before.rounds, (_, old_round, new_round) => {
+      was = old_round else return true
+      new_round?.sowing == was.sowing
+    })
+
+    kept_sowing_is_fixed = tx.keeps_rule("a round keeps its sowing", sowing_is_fixed)
+    proved require kept_sowing_is_fixed
 
     failures_are_final = rounds.all_changes(before.rounds, (_, old_round, new_round) => {
       was = old_round else return true

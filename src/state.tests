@@ -86,11 +86,16 @@ test "a lot has no consensus until closing" {
   })) == "a lot has no consensus until closing"
 }
 
-test "a round keeps its deadline and its sowing" {
-  rule = "a round keeps its deadline and its sowing"
-  expect broken(with_round(), state => state.change_round(round => round.due += 1s)) == rule
-  expect broken(with_round(), state => state.change_round(round => round.sowing.trays = 2)) == rule
+test "no round is removed, and no deadline moves earlier" {
+  rule = "no round is removed, and no deadline moves earlier"
+  expect broken(with_round(), state => state.change_round(round => round.due += 1s)) is none
+  expect broken(with_round(), state => state.change_round(round => round.due -= 1us)) == rule
   expect broken(with_round(), state => state.rounds.remove("spring")) == rule
+}
+
+test "a round keeps its sowing" {
+  rule = "a round keeps its sowing"
+  expect broken(with_round(), state => state.change_round(round => round.sowing.trays = 2)) == rule
 }
 
 test "an entry keeps its laboratory and its codes" {
