@@ -5,10 +5,14 @@ import ./access { Viewer }
 import ./lot { Label }
 import ./round { Round }
 import ./state { State }
+import ./trays { Sowing, TrayCount, TraySize }
+
+// Unlike a Sowing, this has no defaults, which would reset a number that was left out.
+pub data WholeSowing { trays: TrayCount, seeds_per_tray: TraySize }
 
 // A field that's left out stays as it is.
-pub data Correction { title: Label?, due: Moment? }
-  where title is not none or due is not none, "needs a title or a deadline"
+pub data Correction { title: Label?, due: Moment?, sowing: WholeSowing? }
+  where title is not none or due is not none or sowing is not none, "needs title, due or sowing"
 
 pub Correction is Json { null_is_none = false }
 
@@ -21,6 +25,20 @@ pub fn save(viewer: Viewer, edit state: State, id: Str, given: Correction, now: 
     error.check(due > round.due, "a deadline can only move later", code: "bad_deadline")
     error.check(due > now, "the new deadline has already passed", code: "bad_deadline")
     round.due = due
+  }
+
+  if given.sowing is some(whole) {
+    sowing = Sowing { trays: whole.trays, seeds_per_tray: whole.seeds_per_tray }
+
+    // A saved report adds up under no other sowing, and can't be changed or discarded.
+    if sowing != round.sowing and state.reports.count_under(id) > 0 {
+      fail error.conflict(
+        "the sowing can't change once a laboratory has reported",
+        code: "has_reports",
+      )
+    }
+
+    round.sowing = sowing
   }
 
   state.rounds.put(id, round)

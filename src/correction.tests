@@ -2,9 +2,10 @@ import time
 import server/scenarios { anonymous, day, kill, move_clock, Reply, start }
 import ./main
 import ./scenes {
-  close_round, coordinator_settings, decide_action, excuse, ids, pass_lots, refusal, report,
-  sample_codes, send_action,
+  check_lot, close_round, coordinator_settings, decide_action, excuse, ids, pass_lots, refusal,
+  report, sample_codes, send_action,
 }
+import ./trays { InTray, Tray }
 import ./trend_scenes { Ring }
 
 with scenarios
@@ -15,24 +16,34 @@ fn with_server(scene: fn()) {
 
 const week = day * 7
 
+fn trays_of(count: TrayCount, size: TraySize) -> Sowing {
+  Sowing { trays: count, seeds_per_tray: size }
+}
+
 // Opens "Sprnig", which is due in a week and whose lots have passed, and returns its path.
-fn Ring.open_sprnig(edit self) -> Text {
-  request = json.object()
+fn Ring.open_sprnig(edit self, has_sowing: Bool = true) -> Text {
+  var request = json.object()
     .put("title", "Sprnig")
     .put("due", Clock.now() + week)
-    .object("sowing", json.object().put("trays", 1).put("seeds_per_tray", 100))
     .object("lots", json.object().put("a", "wheat").put("b", "barley"))
     .put("labs", ids(@labs))
+  if has_sowing { request = request.put("sowing", trays_of(1, 100)) }
   round = "/rounds/" + @coordinator.post("/rounds", request.finish()).text_at("id")
   @rounds.push(round)
   pass_lots(@coordinator, round)
   round
 }
 
-data Sent is Json { title: Text?, due: Moment? }
+data Sent is Json { title: Text?, due: Moment?, sowing: Sowing? }
 
-fn Ring.correct(self, round: Str, title: Str? = none, due: Moment? = none) -> Reply {
-  @coordinator.patch(round, json.encode(Sent { title, due }))
+fn Ring.correct(
+  self,
+  round: Str,
+  title: Str? = none,
+  due: Moment? = none,
+  sowing: Sowing? = none,
+) -> Reply {
+  @coordinator.patch(round, json.encode(Sent { title, due, sowing }))
 }
 
 // The deadline, as Central sees it.
@@ -40,9 +51,17 @@ fn Ring.due(self, round: Str) -> Moment {
   time.parse(@central().client.get(round).text_at("due")) else panic("a deadline is a time")
 }
 
-fn Ring.report_one(self, round: Str, lab: Int = 4, normal: Int = 50) -> Reply {
-  client = @labs[lab].client
-  report(client, round, sample_codes(client, round)[0], normal)
+// Central reports one tray of 100 on its first sample.
+fn Ring.report_one(self, round: Str) -> Reply {
+  central = @central().client
+  report(central, round, sample_codes(central, round)[0], 50)
+}
+
+// Reports a tray of `size` seeds for each count of normal seedlings.
+fn Ring.report_trays(self, round: Str, lab: Int, lot: Str, size: Int, counts: [InTray]) -> Reply {
+  code = @coordinator.get("{round}/entries").text_at("entries.{lab}.samples.{lot}.code")
+  sown = counts.map(normal => Tray { normal, abnormal: 0, ungerminated: size - normal })
+  @labs[lab].client.put("{round}/samples/{code}", json.object().put("trays", sown).finish())
 }
 
 // Central's two scores in the round that closed last.
@@ -144,6 +163,105 @@ test "a deadline is compared as a time, to the microsecond, and can be sent back
   })
 }
 
+test "reports and results go by the corrected sowing" {
+  with_server(() => {
+    var ring = Ring()
+    round = ring.open_sprnig(has_sowing: false)
+    expect ring.coordinator.patch(round, `{"sowing":{"trays":2,"seeds_per_tray":50}}`).status()
+      == 200
+    kill()
+    start([])
+
+    expect refusal(ring.report_trays(round, 4, "a", 100, [50; 4])) == "400 bad_counts"
+    for lot in ["a", "b"] {
+      for lab in 0..4 {
+        expect ring.report_trays(round, lab, lot, 50, [25, 25]).status() == 200
+      }
+    }
+
+    expect ring.report_trays(round, 4, "a", 50, [28, 28]).status() == 200
+    expect ring.report_trays(round, 4, "b", 50, [28, 29]).status() == 200
+    ring.close(round)
+    results = ring.central().client.get("{round}/results")
+    expect results.int_at("seeds_sown") == 100
+    for lot in ["a", "b"] {
+      expect results.json_at("lots.{lot}.consensus") == `{"median":50.00,"spread":5.00}`
+    }
+
+    expect ring.scores() == ["1.20", "1.40"]
+  })
+}
+
+test "one report fixes its own round's sowing, even if it's excused or its lot has failed" {
+  with_server(() => {
+    var ring = Ring()
+    round = ring.open_sprnig()
+    other = ring.open()
+    (coordinator, central) = (ring.coordinator, ring.central())
+    expect ring.report_one(round).status() == 200
+    if each(false, true) { expect excuse(coordinator, round, central).status() == 200 }
+    if each(false, true) {
+      for lot in ["a", "b"] {
+        expect check_lot(coordinator, round, lot, false).status() == 200
+      }
+    }
+
+    (was, samples) = (coordinator.get(round).body, central.client.get("{round}/samples").body)
+    later = ring.due(round) + day
+    for sowing in [trays_of(2, 100), trays_of(1, 50), trays_of(2, 50)] {
+      expect refusal(ring.correct(round, "Spring", later, sowing)) == "409 has_reports"
+      expect coordinator.get(round).body == was
+      expect ring.correct(other, sowing: sowing).status() == 200
+    }
+
+    expect refusal(ring.correct(round, "Spring", later - week, trays_of(2, 50)))
+      == "400 bad_deadline"
+    expect ring.correct(round, "Spring", later, trays_of(1, 100)).text_at("title") == "Spring"
+    expect ring.due(round) == later and central.client.get("{round}/samples").body == samples
+  })
+}
+
+test "a correction is made whole or not at all, and can be repeated" {
+  with_server(() => {
+    var ring = Ring()
+    round = ring.open_sprnig()
+    (was, due) = (ring.coordinator.get(round).body, ring.due(round))
+    for body in [
+      `{}`,
+      `{"title":" "}`,
+      `{"title":"Spring","due":null}`,
+      `{"title":"Spring","due":"next week"}`,
+      `{"title":"Spring","sowing":null}`,
+      `{"title":null,"sowing":{"trays":8,"seeds_per_tray":50}}`,
+      `{"sowing":{}}`,
+      `{"sowing":{"trays":8}}`,
+      `{"sowing":{"seeds_per_tray":50}}`,
+      `{"sowing":{"trays":8,"seeds_per_tray":null}}`,
+      `{"sowing":{"trays":0,"seeds_per_tray":50}}`,
+      `{"sowing":{"trays":41,"seeds_per_tray":50}}`,
+      `{"sowing":{"trays":8,"seeds_per_tray":1001}}`,
+      `{"sowing":{"trays":8,"seeds_per_tray":50,"depth":2}}`,
+      `{"title":"Spring","lots":{"a":"X","b":"Y"}}`,
+    ] {
+      expect ring.coordinator.patch(round, body).status() == 400
+    }
+
+    expect ring.correct(round, "é".repeat(201)).status() == 400
+    expect refusal(ring.correct(round, "Spring", due - day)) == "400 bad_deadline"
+    expect ring.coordinator.get(round).body == was
+
+    corrected = ring.correct(round, "Spring", due + day, trays_of(8, 50))
+    expect corrected.status() == 200
+    for shown in [corrected, ring.central().client.get(round)] {
+      expect shown.text_at("title") == "Spring" and shown.text_at("due") == time.format(due + day)
+      expect shown.json_at("sowing") == `{"trays":8,"seeds_per_tray":50}`
+    }
+
+    again = ring.correct(round, "Spring", due + day, trays_of(8, 50))
+    expect again.status() == 200 and again.body == corrected.body
+  })
+}
+
 test "only the coordinator corrects a round, and only while it's open" {
   with_server(() => {
     var ring = Ring()
@@ -155,6 +273,7 @@ test "only the coordinator corrects a round, and only while it's open" {
     ring.report(round, 50, 50)
     ring.close(round)
     for title in ["Spring", "Sprnig"] { expect refusal(ring.correct(round, title)) == "409 closed" }
+    expect refusal(ring.correct(round, sowing: trays_of(2, 50))) == "409 closed"
     for shift in [week, -day] {
       expect refusal(ring.correct(round, due: ring.due(round) + shift)) == "409 closed"
     }

@@ -160,13 +160,15 @@ pub State is saved_state.Stored {
       tx.keeps_rule("no round is removed, and no deadline moves earlier", deadlines_only_extend)
     proved require kept_deadlines_only_extend
 
-    sowing_is_fixed = rounds.all_changes(before.rounds, (_, old_round, new_round) => {
+    // `trays_add_up` only looks at a report as it's saved, so this keeps it true afterward.
+    reports_fix_sowing = rounds.all_changes(before.rounds, (id, old_round, new_round) => {
       was = old_round else return true
-      new_round?.sowing == was.sowing
+      new_round?.sowing == was.sowing or reports.count_under(id) == 0
     })
 
-    kept_sowing_is_fixed = tx.keeps_rule("a round keeps its sowing", sowing_is_fixed)
-    proved require kept_sowing_is_fixed
+    kept_reports_fix_sowing =
+      tx.keeps_rule("a round that has a report keeps its sowing", reports_fix_sowing)
+    proved require kept_reports_fix_sowing
 
     failures_are_final = rounds.all_changes(before.rounds, (_, old_round, new_round) => {
       was = old_round else return true

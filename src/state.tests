@@ -93,11 +93,6 @@ test "no round is removed, and no deadline moves earlier" {
   expect broken(with_round(), state => state.rounds.remove("spring")) == rule
 }
 
-test "a round keeps its sowing" {
-  rule = "a round keeps its sowing"
-  expect broken(with_round(), state => state.change_round(round => round.sowing.trays = 2)) == rule
-}
-
 test "an entry keeps its laboratory and its codes" {
   rule = "an entry keeps its laboratory and its codes"
   key = ("spring", "north")
@@ -143,6 +138,15 @@ test "no report changes after the deadline or closing" {
 test "every tray adds up to the seeds sown" {
   expect broken_by("north", with_round(), state => state.report("north", each(89, 91)))
     == "every tray adds up to the seeds sown"
+}
+
+test "a round that has a report keeps its sowing" {
+  sowing = each(Sowing { trays: 2, seeds_per_tray: 100 }, Sowing { trays: 1, seeds_per_tray: 50 })
+  var before = with_round()
+  expect broken(before, state => state.change_round(round => round.sowing = sowing)) is none
+  before.report("north", 90)
+  expect broken(before, state => state.change_round(round => round.sowing = sowing))
+    == "a round that has a report keeps its sowing"
 }
 
 test "a lot that has failed stays failed" {
