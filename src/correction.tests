@@ -1,6 +1,9 @@
+import random
+import tasks
 import time
 import server/scenarios { anonymous, day, kill, move_clock, Reply, start }
 import ./main
+import ./model { Terms }
 import ./scenes {
   check_lot, close_round, coordinator_settings, decide_action, excuse, ids, pass_lots, refusal,
   report, sample_codes, send_action,
@@ -294,5 +297,106 @@ test "for a fresh start, a corrected round still opened when it first did" {
     ring.report(round, 50, 50)
     ring.close(round)
     expect ring.trend() == `{finding:too_few,rounds:[],scores:0}`
+  })
+}
+
+test "of a report and a new sowing that arrive together, exactly one is accepted" {
+  with_server(() => {
+    var ring = Ring()
+    round = ring.open_sprnig()
+    central = ring.central().client
+    code = sample_codes(central, round)[0]
+    (reported, corrected) = simulate(
+      only: [],
+      () => tasks.all(
+        () => report(central, round, code, 50).status(),
+        () => ring.correct(round, sowing: trays_of(2, 50)).status(),
+      ),
+    )
+
+    has_report = central.get("{round}/samples").contains("trays")
+    expect (reported, corrected, has_report, central.get(round).int_at("sowing.trays")) is (
+      200,
+      409,
+      true,
+      1,
+    ) | (400, 200, false, 2)
+  })
+}
+
+fn Ring.terms(self, round: Str) -> Terms {
+  shown = @central().client.get(round)
+  sowing = (shown.int_at("sowing.trays"), shown.int_at("sowing.seeds_per_tray"))
+  Terms { title: shown.text_at("title"), due: @due(round), sowing }
+}
+
+test "whatever fails, two corrections made together aren't mixed, and no accepted deadline is cut" {
+  set_time_limit(5m)
+  with_server(() => {
+    var ring = Ring()
+    round = ring.open_sprnig()
+    was = ring.terms(round)
+    sent = [
+      Terms { title: "Summer", due: was.due + week, sowing: (8, 50) },
+      Terms { title: "Spring", due: was.due + day, sowing: (2, 25) },
+    ]
+    replies = simulate(() => tasks.map_index(2, at => {
+      Terms { title, due, sowing } = sent[at]
+      ring.correct(round, title, due, trays_of(sowing.0, sowing.1))
+    }))
+
+    saved = ring.terms(round)
+    expect saved == was or sent.has(saved)
+    for at, reply in replies {
+      if reply.end is :status(200) { expect saved.due >= sent[at].due }
+    }
+  })
+}
+
+test "corrections agree with the plain model, as time passes, reports come in and the round closes" (
+  seed: u64,
+) {
+  set_time_limit(5m)
+  with_server(() => {
+    var rng = random.new(seed), ring = Ring()
+    round = ring.open_sprnig()
+    var terms = ring.terms(round), is_closed = false, has_report = false
+    move_clock(week - 4h)
+    for step in 0..30 {
+      // Deadlines move by whole hours, so the odd minutes keep the clock from landing on one.
+      move_clock(1h * rng.below(4) + 1m)
+      var wanted = copy terms, sent = Sent { title: none, due: none, sowing: none }
+      if rng.below(2) == 0 {
+        wanted.due += 1h * [-1, 0, 1, 3, 14][rng.below(5)]
+        sent.due = wanted.due
+      }
+
+      if rng.below(2) == 0 {
+        wanted.sowing = (1 + rng.below(2), [50, 100][rng.below(2)])
+        sent.sowing = trays_of(wanted.sowing.0, wanted.sowing.1)
+      }
+
+      if rng.below(2) == 0 or (sent.due is none and sent.sowing is none) {
+        wanted.title = "Title {step}"
+        sent.title = wanted.title
+      }
+
+      refused = model.correction_refusal(terms, wanted, Clock.now(), is_closed, has_report)
+      reply = ring.coordinator.patch(round, json.encode(sent))
+      expect refused == if reply.status() == 200 { none } else { some(refusal(reply)) }
+      if refused is none { terms = wanted }
+      expect ring.terms(round) == terms
+
+      is_due = Clock.now() >= terms.due
+      if rng.below(8) == 0 {
+        counts = List.filled(terms.sowing.0, InTray(25))
+        filed = ring.report_trays(round, 4, "a", terms.sowing.1, counts).status()
+        expect filed == if is_due { 409 } else { 200 }
+        has_report = has_report or not is_due
+      } else if step >= 20 and is_due and not is_closed {
+        ring.close(round)
+        is_closed = true
+      }
+    }
   })
 }

@@ -1,5 +1,6 @@
-// A plain version of the scoring, written from README.md and NOTES.md. It gives the JSON that the
-// service should publish, and shares no code or types with the service, so keep it that way.
+// A plain version of the scoring and of corrections, written from README.md and NOTES.md. It gives
+// what the service should publish, and shares no code or types with the service, so keep it that
+// way.
 import json { Json }
 
 type Figure = Decimal(2)
@@ -156,4 +157,21 @@ pub fn trend_json(closed: [Scored]) -> Text {
   }
 
   json.encode(Trend { finding, rounds, scores: z.size, bias, scatter, points })
+}
+
+// What a correction can change in a round. `sowing` is the trays, and the seeds in each.
+pub data Terms { title: Text, due: Moment, sowing: (Int, Int) }
+
+// Why a round can't be corrected from `was` to `wanted`, or none if it can.
+pub fn correction_refusal(
+  was: Terms,
+  wanted: Terms,
+  now: Moment,
+  is_closed: Bool,
+  has_report: Bool,
+) -> Text? {
+  if is_closed { return "409 closed" }
+  if wanted.due < was.due or was.due < wanted.due <= now { return "400 bad_deadline" }
+  if has_report and wanted.sowing != was.sowing { return "409 has_reports" }
+  none
 }
