@@ -18,6 +18,30 @@ pub Correction is Json { null_is_none = false }
 
 // Returns the round as it now is.
 pub fn save(viewer: Viewer, edit state: State, id: Str, given: Correction, now: Moment) -> Round {
+  // Each field that's given is saved, and nothing else changes, in this round or anywhere.
+  claim if succeeds {
+    (old state).rounds.row(id) is some(was)
+      and state.rounds.row(id) == result
+      and result == Round {
+        ..was,
+        title: given.title else was.title,
+        due: given.due else was.due,
+        sowing: Sowing {
+          trays: given.sowing?.trays else was.sowing.trays,
+          seeds_per_tray: given.sowing?.seeds_per_tray else was.sowing.seeds_per_tray,
+        },
+      }
+  }
+
+  claim state.rounds.differs_only_at((old state).rounds, id)
+  claim identical(state, State { ..old state, rounds: state.rounds })
+  claim if fails { identical(state, old state) }
+
+  // A deadline that moves leaves time to report.
+  claim if succeeds {
+    result.due > now or (old state).rounds.row(id)?.due == result.due
+  }
+
   var round = viewer.round(state, id)
   round.check_open()
   if given.title is some(title) { round.title = title }

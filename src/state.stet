@@ -123,6 +123,17 @@ pub fn State.has_sealed_report(self, lab: Str) -> Bool {
   })
 }
 
+// Every saved report fits its round's sowing as that is now, however the round has been corrected.
+pub spec fn State.all_trays_add_up(self) -> Bool {
+  every key: (Text, Text, Text) {
+    if @reports.row(key)?.read(private_rows.read_as(key.1)) is some(report) {
+      @rounds.row(key.0) is some(round) and round.sowing.miscount(report.trays) is none
+    }
+  }
+}
+
+pub proof fn new_state_adds_up() { claim State {}.all_trays_add_up() }
+
 pub const database = saved_state.Database<State>.new()
 
 pub State is saved_state.Stored {
@@ -376,9 +387,10 @@ pub State is saved_state.Stored {
       tx.keeps_rule("an action changes no grade or standing", actions_stand_apart)
     proved require kept_actions_stand_apart
 
-    // This one is only proved. It's what `late_failures_never_hurt` rests on.
+    // These are only proved. The first is what `late_failures_never_hurt` rests on.
     if not tx.skips_proof {
       proved require if before.has_true_standings() { after.has_true_standings() }
+      proved require if before.all_trays_add_up() { after.all_trays_add_up() }
     }
   }
 }
