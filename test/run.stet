@@ -62,6 +62,23 @@ pub fn open_round(coordinator: web.Client, labs: [Registered], number: Int = 1) 
   coordinator.post("/rounds", :bytes("application/json", round)).json().at("id").text()
 }
 
+const longest_title = "🌱".repeat(200)
+
+fn correct(coordinator: web.Client, round: Str, trays: Int) {
+  correction = json.object()
+    .put("title", longest_title)
+    .put("due", time.format(Clock.now() + 48h))
+    .object("sowing", json.object().put("trays", trays).put("seeds_per_tray", 1_000))
+    .finish()
+  began = Clock.monotonic()
+  _ = coordinator.request("/rounds/{round}", web.Request {
+    method: "PATCH",
+    body: :bytes("application/json", correction),
+  })
+
+  Console.print("A correction took {Clock.monotonic() - began}.")
+}
+
 pub fn join(lab: Registered) -> web.Client {
   joining = json.encode(Joining { invitation: lab.invitation, password: "{lab.name} password" })
   _ = stranger().post("/join", :bytes("application/json", joining))
@@ -93,6 +110,7 @@ pub fn play(reporting: Int) {
   })
 
   round = open_round(coordinator, labs)
+  for trays in [1, 40] { correct(coordinator, round, trays) }
   for at, lab in labs {
     if at < reporting {
       report(join(lab), round, if at == 0 { 950 } else { 900 })
@@ -101,6 +119,7 @@ pub fn play(reporting: Int) {
     }
   }
 
+  correct(coordinator, round, 40)
   entries = coordinator.get("/rounds/{round}/entries").json()
   check(entries.at("entries").items().count() == lab_count, "every laboratory has an entry")
   for lot in ["a", "b"] {
@@ -122,6 +141,7 @@ pub fn play(reporting: Int) {
   )
   past = coordinator.get("/labs/{labs[0].id}/history").json()
   latest = past.at("items").item(0)
+  check(latest.at("title").text() == longest_title, "the history has the corrected title")
   check(
     latest.at("outcome").at("diagnosis").at("pattern").text() == "reads_high",
     "the first reads high",
