@@ -78,6 +78,7 @@ which is the last page's `next`.
 | `PUT /labs/:id/actions/:number/decision` | Coordinator | `{accepted, comment}`. A second decision is 409 `decided` |
 | `POST /rounds` | Coordinator | Opens `{title, due, sowing, lots: {a, b}, labs}`. `sowing` defaults to 4 trays of 100 |
 | `GET /rounds`, `GET /rounds/:id` | Both | The rounds, paged, or one of them |
+| `PATCH /rounds/:id` | Coordinator | Corrects one or more of an open round's `{title, due, sowing}`, and gives the round. `sowing` needs both numbers. A new deadline that's earlier or past is 400 `bad_deadline`, and a new sowing is 409 `has_reports` once anyone has reported |
 | `GET /rounds/:id/entries` | Coordinator | Whose codes are whose, which lot goes in each packet, and who has reported |
 | `PUT /rounds/:id/entries/:lab/excused` | Coordinator | `{is_excused}`, as when a parcel is lost |
 | `PUT /rounds/:id/lots/:lot/uniformity` | Coordinator | `{passed}`, for lot `a` or `b`. After closing, only `{passed: false, reason}` |
@@ -123,7 +124,8 @@ request is accepted, or how a reply is spelled in JSON. Both of those are only t
 
 **Proved of what's saved, for every route,** and checked on every change too:
 - Only a coordinator registers a laboratory or changes a round. A round keeps its laboratories, their
-  codes, its lots' names, its deadline and its sowing.
+  codes and its lots' names. Its deadline never moves earlier, and it keeps its sowing once it has a
+  report.
 - A report is saved only by its own laboratory, before the deadline and before closing, and is never
   removed. It has the right number of trays, and each adds up to the seeds sown.
 - A lot that has failed its check stays failed. If it failed before closing, no sample of it is scored
@@ -149,9 +151,14 @@ request is accepted, or how a reply is spelled in JSON. Both of those are only t
   failed, whenever the failure was recorded.
 - It never has a worse status, or more rounds to clear, than the grades at closing would have given.
 
+**Proved of every saved report,** in such a store: it has the right number of trays, and each adds up,
+under its round's sowing as that is now.
+
 **Proved of the functions that save a request.** That each route passes on what it was sent is only
 tested:
 - A report is saved as it was given, under the lot that the coordinator's list has for its code.
+- A correction saves each field that was given and changes nothing else, or it's refused and changes
+  nothing. A deadline that it moves is in the future. Which refusal it gets is only tested.
 - A uniformity verdict or a late failure is saved as it was given, and for that lot alone. A late
   failure of a lot that has already failed changes nothing.
 - An action is saved with the text that was given, and only if the trend is `reads_high`, `reads_low`
@@ -214,10 +221,11 @@ lot is issued twice.
 - That another laboratory's actions make no difference to what a laboratory is told about itself.
 - That a report's counts, its sample's code, an action's text and a comment stay out of the log.
 - That no invitation, new or replaced, leads to a report that's already sealed.
-- That whole rounds and trends, from the requests to the published JSON, agree with the plain model
-  in src/model.tests.
-- That reports, closings, late failures, actions and decisions survive crashes, disk faults and races.
+- That whole rounds, corrections and trends, from the requests to the published JSON, agree with the
+  plain model in src/model.tests.
+- That reports, corrections, closings, late failures, actions and decisions survive crashes, disk faults
+  and races.
 
-test/run.stet and slow/all_report.stet run the largest round on the built server.
+test/run.stet and slow/all_report.stet correct and run the largest round on the built server.
 test/long_history.stet runs a late failure that corrects 200,000 standings, and a page of trends over
 those histories. test/long_actions.stet lists 200 of the longest actions.
