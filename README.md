@@ -122,6 +122,9 @@ a decision's comment each have 1 to 2,000 characters, and can't be blank.
 The proofs take the store, sign-in and the random numbers on trust. They don't say that a valid
 request is accepted, or how a reply is spelled in JSON. Both of those are only tested.
 
+Here, a laboratory is whoever is signed in to its account. That could be a coordinator who has used its
+invitation, so the coordinator is trusted to hand those over.
+
 **Proved of what's saved, for every route,** and checked on every change too:
 - Only a coordinator registers a laboratory or changes a round. A round keeps its laboratories, their
   codes and its lots' names. Its deadline never moves earlier, and it keeps its sowing once it has a
@@ -149,18 +152,19 @@ request is accepted, or how a reply is spelled in JSON. Both of those are only t
 - It's what the laboratory's rounds give, in the order of its history, with every failure so far taken
   into account. A round counts as poor exactly when a sample is poor or missing on a lot that hasn't
   failed, whenever the failure was recorded.
-- It never has a worse status, or more rounds to clear, than the grades at closing would have given.
+- It never has a worse status, or more rounds to clear, than the grades at closing would have given. A
+  second late failure in a round can still take back what the first gained.
 
 **Proved of every saved report,** in such a store: it has the right number of trays, and each adds up,
 under its round's sowing as that is now.
 
-**Proved of the functions that save a request.** That each route passes on what it was sent is only
-tested:
+**Proved of the functions that save a request.** Two things are only tested: that each route passes on
+what it was sent, and that a report or a verdict leaves other reports and other rounds' lots alone.
 - A report is saved as it was given, under the lot that the coordinator's list has for its code.
 - A correction saves each field that was given and changes nothing else, or it's refused and changes
   nothing. A deadline that it moves is in the future. Which refusal it gets is only tested.
-- A uniformity verdict or a late failure is saved as it was given, and for that lot alone. A late
-  failure of a lot that has already failed changes nothing.
+- A uniformity verdict or a late failure is saved as it was given, and the round's other lot stays as it
+  was. A late failure of a lot that has already failed changes nothing.
 - An action is saved with the text that was given, and only if the trend is `reads_high`, `reads_low`
   or `erratic`. A decision is saved as it was given, and for that action alone.
 
@@ -169,31 +173,32 @@ tested:
   it too, and the spread is at most 1.4826 times its width or √n / 2 for n seeds sown, whichever is
   more.
 - At least half of the counts are within one spread of the median, and the spread is never below the
-  sampling error, cut to two places. Its exact value is only tested.
-- A score is the distance from the median in spreads, rounded toward zero.
+  sampling error, cut to two places. The exact median and spread are only tested.
+- A score is the distance from the median in spreads, cut to two places.
 - A round is poor exactly when a sample scores 3 or more either way, or is marked as missing. With two
   scores, it's satisfactory exactly when both are within 2. If one sample is excused or doesn't count,
   the grade is the other's alone.
 - Two scores past 2 on the same side are always called a bias, and two on opposite sides never are.
   The pattern of a single miss, and the figures `bias` and `scatter`, are only tested.
-- One poor round never means probation, two in three always do, and it takes two passes to clear.
+- One poor round never means probation, and two out of three in a row always do. It takes two passes to
+  clear.
 
 **Proved of the trend:**
 - It uses the last six rounds of the laboratory's history that have a score on a lot that hasn't
-  failed. It leaves out those whose ids sort before the one that was made for the latest accepted
-  action. That this id marks the moment of sending is only tested.
+  failed. It starts afresh from the latest accepted action. That this leaves out just the rounds that
+  had opened when the action was sent is only tested.
 - If the scores of all its rounds but one lie in some range, so does the bias.
-- It's `too_few`, with no figures, exactly when it has fewer than six scores. Otherwise each figure has
-  at least half of its values on each side of it or on it, and the finding follows from the limits.
-  Taking the mean of the middle two, and which count and median go into a sample's points, are only
-  tested.
+- It's `too_few`, with no figures, exactly when fewer than six scores were collected. Otherwise each
+  figure is a median of what was collected, and the finding follows from the limits. Collecting each
+  sample's score and points from the rounds is only tested, and so is taking the mean of the middle two.
 
 **Proved of the replies.** These are about the functions that make them. That each route passes its
-real caller to one, and sends what it returns, is only tested:
+real caller to one, and sends what it returns, is only tested. So are the standing, the history and the
+trend that a reply shows.
 - The results are given only for a closed round. They have its lots as saved, and each of its outcomes
   once, in the order of the codes, with the saved counts, the saved scores of each lot that hasn't
   failed, and the grade that those give. A failed lot has no consensus and no scores.
-  The word for each mark is only tested, and so are the replies on standings and history.
+  The word for each mark is only tested, and so is `your_code`.
 - A laboratory's trend and its list of actions are refused to every other laboratory. Each action in
   the list is one of its own. The list's order, and `action_waiting`, are only tested.
 - Actions make no difference to any history, or to any reply about a round.
@@ -202,15 +207,17 @@ real caller to one, and sends what it returns, is only tested:
 - Until closing, the lots' names and verdicts make no difference to a laboratory. Its samples are
   listed in the order of their codes, and neither that list nor a report's receipt has their lots.
   After closing, the list has each one's real lot.
-- Which codes another laboratory has makes no difference to a laboratory. For the list of rounds, and
-  the coordinator's list of entries, that's only tested.
+- What a laboratory is told doesn't depend on which codes the coordinator's list has for the others.
+  For `GET /rounds` and `GET /rounds/:id/entries`, that's only tested. Each laboratory's history has its
+  codes too, and keeping those from the others is only tested.
 
 The last three compare every GET's reply or refusal, and whether a report or an action is refused and
 why, before and after the secret is changed (src/privacy.stet). They say nothing of timing, of the log,
 or of the other routes that write. Tests that play a scene twice compare the replies of those too.
 
 **Proved of the codes:** after its prefix, each character is a fresh random draw, and the function that
-enters a laboratory in a round saves its codes just as they were drawn.
+enters a laboratory in a round saves its codes just as they were drawn. It isn't proved that a
+laboratory can't tell from its two sample codes which lot is which.
 
 **Checked as it runs:** a report is unsealed for scoring only once its round is closed, and no code or
 lot is issued twice.
