@@ -18,6 +18,8 @@
   same data is refused, and a linked data folder works. A journal that's cut in half is refused, and
   one that's cut in its last write after a kill loses that write, and says so in the log.
 - 601 rounds of 1,000 laboratories, with no reports. A page of 200 trends took 0.3 s, and a restart 4 s.
+- Deadlines with nanoseconds, an offset or a leap second, sent back as they're shown. Lot names that look
+  alike, an old report replayed after a newer one, and a start with a laboratory's name as the coordinator's.
 
 ### For the owner to decide
 Each of these follows the rules as they're written, and was seen to happen. Each could hurt a user.
@@ -48,6 +50,9 @@ Each of these follows the rules as they're written, and was seen to happen. Each
    `lot_failed`.
 9. **A very large late failure is refused,** so the lot goes on counting. One that corrected 300,000
    standings took 3 s, and one for 600,000 got 413. That took hundreds of ungraded rounds in a row.
+10. **A laboratory on probation can have a `steady` trend, and so can't send an action.** The others
+    counted 50 of 100 throughout. It counted 50 in four rounds and then 90 in two, which put it on
+    `probation`. Its trend had a bias and a scatter of 0, and its action got 409 `no_finding`.
 
 You've already settled these three, which still hold:
 - Someone who steals a laboratory's password can report and then change it. The laboratory can't be
