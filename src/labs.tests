@@ -1,9 +1,10 @@
+import json
 import tasks
-import server/scenarios { day, move_clock, TestClient }
+import server/scenarios { day, kill, move_clock, Reply, start, TestClient }
 import ./main
 import ./scenes {
-  add_labs, check_lot, close_round, coordinator_settings, five_in_a_round, ids, join, refusal,
-  report, sample_codes, log_in, open_round, pass_lots, report_all, TestLab,
+  add_lab, add_labs, check_lot, close_round, coordinator_settings, five_in_a_round, ids, join,
+  refusal, report, sample_codes, log_in, open_round, pass_lots, report_all, TestLab,
 }
 
 with scenarios
@@ -112,6 +113,43 @@ test "a laboratory that lost its password is invited again, unless that would un
     expect labs[0].client.get(path).status() == 401
     expect join(invitation, "lab0 password") == 204
     expect log_in("lab0").get(path).text_at("standing.status") == "warned"
+  })
+}
+
+fn register_name(coordinator: TestClient, name: Str) -> Reply {
+  coordinator.post("/labs", json.object().put("name", name).finish())
+}
+
+test "a laboratory that's been invited again keeps its name, its invitation and its history" {
+  with_server(() => {
+    coordinator = log_in("coordinator")
+    labs = [add_lab(coordinator, "Central")] + add_labs(coordinator, 4)
+    round = open_round(coordinator, "Spring", ids(labs))
+    report_all(coordinator, round, labs, [(56, 57), (50, 50), (50, 50), (50, 50), (50, 50)])
+    pass_lots(coordinator, round)
+    expect close_round(coordinator, round).status() == 204
+    path = "/labs/{labs[0].id}"
+    invitation = coordinator.post("{path}/invitation", "").text_at("invitation")
+    if each(false, true) {
+      kill()
+      start([])
+    }
+
+    for name in ["Central", "CENTRAL"] {
+      expect refusal(register_name(coordinator, name)) == "409 taken"
+    }
+
+    expect join(invitation, "Central password") == 204
+    expect log_in("Central").get("{path}/history").text_at("items.0.title") == "Spring"
+  })
+}
+
+test "a laboratory that has never joined keeps its name and its invitation" {
+  with_server(() => {
+    coordinator = log_in("coordinator")
+    first = register_name(coordinator, "Delta")
+    expect refusal(register_name(coordinator, "Delta")) == "409 taken"
+    expect join(first.text_at("invitation"), "Delta password") == 204
   })
 }
 

@@ -5,7 +5,7 @@ import server/request_search
 import server/scenarios { anonymous, day, kill, start, wait }
 import ./scenes {
   add_lab, check_lot, close_round, coordinator_settings, join, log_in, open_round, report,
-  decide_action, ids, pass_lots, report_all, send_action, sample_codes,
+  decide_action, ids, pass_lots, report_all, refusal, send_action, sample_codes,
 }
 
 with scenarios
@@ -31,8 +31,9 @@ test "an invitation works once, and one that has expired can be replaced" {
     wait(day * 8)
     expect join(first.text_at("invitation"), "north password") == 403
 
-    second = coordinator.post("/labs", `{"name":"North Seed Lab"}`)
-    expect second.text_at("id") == first.text_at("id")
+    expect refusal(coordinator.post("/labs", `{"name":"North Seed Lab"}`)) == "409 taken"
+    second = coordinator.post("/labs/{first.text_at("id")}/invitation", "")
+    expect second.status() == 201 and second.text_at("id") == first.text_at("id")
     expect join(second.text_at("invitation"), "north password") == 204
     expect join(second.text_at("invitation"), "another password") == 403
   })
