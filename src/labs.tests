@@ -1,4 +1,5 @@
 import json
+import random
 import tasks
 import server/scenarios { day, kill, move_clock, Reply, start, TestClient }
 import ./main
@@ -150,6 +151,77 @@ test "a laboratory that has never joined keeps its name and its invitation" {
     first = register_name(coordinator, "Delta")
     expect refusal(register_name(coordinator, "Delta")) == "409 taken"
     expect join(first.text_at("invitation"), "Delta password") == 204
+  })
+}
+
+// Each row has spellings of one name.
+const spellings: List<List<Text>> = [
+  ["Central", "CENTRAL", "central"],
+  ["Z\u{fc}rich", "Zu\u{308}rich", "Z\u{dc}RICH"],
+  ["Echo Seed Lab", "echo seed lab"],
+]
+
+// A laboratory's latest invitation, and whether that should still work.
+data Invited { id: Text, invitation: Text, is_usable: Bool = true }
+
+fn Invited.new(reply: Reply) -> Invited {
+  expect reply.status() == 201
+  Invited { id: reply.text_at("id"), invitation: reply.text_at("invitation") }
+}
+
+test "whatever has happened before, registering adds a new laboratory or changes nothing" (
+  seed: u64,
+) {
+  set_time_limit(5m)
+  with_server(() => {
+    var rng = random.new(seed), known = Map<Int, Invited>()
+    coordinator = log_in("coordinator")
+    for _ in 0..20 {
+      at = rng.below(spellings.size)
+      name = spellings[at][rng.below(spellings[at].size)]
+      lab = known.get(at) else {
+        added = Invited(register_name(coordinator, name))
+        expect known.all((_, other) => other.id != added.id)
+        known[at] = added
+        continue
+      }
+
+      match rng.below(4) {
+        0 => known[at] = Invited(coordinator.post("/labs/{lab.id}/invitation", ""))
+        1 => {
+          expect join(lab.invitation, "a lab's password") == if lab.is_usable { 204 } else { 403 }
+          known[at] = Invited { ..lab, is_usable: false }
+        }
+        2 if rng.below(4) == 0 => {
+          move_clock(day * 7 + 1m)
+          for _, edit expired in known { expired.is_usable = false }
+        }
+        else => {
+          before = coordinator.get("/labs").body
+          expect refusal(register_name(coordinator, name)) == "409 taken"
+          expect coordinator.get("/labs").body == before
+        }
+      }
+    }
+
+    for _, lab in known {
+      expect join(lab.invitation, "a lab's password") == if lab.is_usable { 204 } else { 403 }
+    }
+  })
+}
+
+test "of two registrations of one name that arrive together, one is refused" {
+  with_server(() => {
+    coordinator = log_in("coordinator")
+    replies = simulate(
+      only: [],
+      () => tasks.map_index(2, at => register_name(coordinator, spellings[0][at])),
+    )
+
+    expect replies.map(reply => reply.status()).sorted() == [201, 409]
+    for reply in replies.filter(reply => reply.status() == 201) {
+      expect join(reply.text_at("invitation"), "a lab's password") == 204
+    }
   })
 }
 

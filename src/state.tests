@@ -24,13 +24,15 @@ fn broken(before: State, make_edit: fn(edit State)) -> Text? {
 
 fn State.add_lab(edit self, id: Str) { @labs.put(id, Private(id, Lab { name: id })) }
 
-test "only a coordinator registers a laboratory, and none is removed" {
-  rule = "only a coordinator registers a laboratory, and none is removed"
+test "only a coordinator registers a laboratory, and none is changed or removed" {
+  rule = "only a coordinator registers a laboratory, and none is changed or removed"
   var before = State {}
   before.add_lab("north")
   expect broken(before, state => state.add_lab("south")) is none
   expect broken_by("north", before, state => state.add_lab("south")) == rule
   expect broken(before, state => state.labs.remove("north")) == rule
+  expect broken(before, state => state.labs.put("north", Private("north", Lab { name: "North" })))
+    == rule
 }
 
 fn entry(lab: Str, code: Str) -> Private<Entry> {
