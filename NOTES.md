@@ -21,6 +21,7 @@
 11. Only I and the coordinator see my trend and my actions.
 12. My deadline never moves earlier.
 13. A correction to a round is made whole, or it's refused with a reason and changes nothing.
+14. Registering a laboratory never changes, or gives access to, one that's already registered.
 
 ## Other rules
 - A round has 5 to 1,000 laboratories and one pair of lots, and a sample has up to 40 trays of up to
@@ -72,7 +73,9 @@
 - A failed lot's counts are published with the rest, unscored.
 - Figures are cut to two decimal places, toward zero, and the limits apply to the figures shown.
 - A laboratory's name is its login. It has up to 64 bytes of UTF-8, with no slash or outer spaces.
-- An invitation works once, for a week. Registering the same name again replaces an unused one.
+- A name that's registered is 409 `taken`, whether or not its laboratory has ever joined. Names that
+  differ only in case, or in how an accent is typed, are the same.
+- An invitation works once, for a week. Only inviting the laboratory again by its id replaces it.
 - Whoever holds an invitation can act as that laboratory, so the coordinator is trusted to hand it
   over. Inviting a laboratory again is refused while it has a report in an open round, so a new
   invitation never discards a sealed report. If it loses its password after reporting, it waits for

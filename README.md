@@ -68,8 +68,8 @@ which is the last page's `next`.
 | `POST /join` | Anyone | Accepts an invitation: `{invitation, password}` |
 | `POST /login` | Anyone | Takes `{name, password}`, and gives `token` and `id` |
 | `POST /logout`, `PUT /password` | Both | The second takes `{old_password, new_password}` |
-| `POST /labs` | Coordinator | Registers `{name}`, and gives `id` and an `invitation` to hand over |
-| `POST /labs/:id/invitation` | Coordinator | Invites it again, if it has lost its password |
+| `POST /labs` | Coordinator | Registers `{name}`, and gives `id` and an `invitation` to hand over. A name that's already registered is 409 `taken` |
+| `POST /labs/:id/invitation` | Coordinator | Invites it again, if it has lost its password or its invitation, or that has run out |
 | `GET /labs` | Coordinator | Every laboratory, as in the next row, paged |
 | `GET /labs/:id` | Both | Its `standing`, its `trend`, and `action_waiting` |
 | `GET /labs/:id/history` | Both | Its outcome and standing in each closed round, paged |
@@ -126,9 +126,9 @@ Here, a laboratory is whoever is signed in to its account. That could be a coord
 invitation, so the coordinator is trusted to hand those over.
 
 **Proved of what's saved, for every route,** and checked on every change too:
-- Only a coordinator registers a laboratory or changes a round. A round keeps its laboratories, their
-  codes and its lots' names. Its deadline never moves earlier, and it keeps its sowing once it has a
-  report.
+- Only a coordinator registers a laboratory, and never under an id that's already registered.
+- Only a coordinator changes a round. A round keeps its laboratories, their codes and its lots' names.
+  Its deadline never moves earlier, and it keeps its sowing once it has a report.
 - A report is saved only by its own laboratory, before the deadline and before closing, and is never
   removed. It has the right number of trays, and each adds up to the seeds sown.
 - A lot that has failed its check stays failed. If it failed before closing, no sample of it is scored
@@ -227,6 +227,7 @@ lot is issued twice.
   nothing in a code or in its place in the results follows a laboratory from round to round.
 - That another laboratory's actions make no difference to what a laboratory is told about itself.
 - That a report's counts, its sample's code, an action's text and a comment stay out of the log.
+- That registering a name that's taken leaves that laboratory's account and invitation as they were.
 - That no invitation, new or replaced, leads to a report that's already sealed.
 - That whole rounds, corrections and trends, from the requests to the published JSON, agree with the
   plain model in src/model.tests.

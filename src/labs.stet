@@ -31,7 +31,10 @@ fn register(coordinator: Staff<Text>, request: Request, new: NewLab) -> Response
   database.write(request, coordinator, (state, tx) => {
     permission = members.as_staff(coordinator)
     member = password_reset.invite_by_hand(edit tx, new.name, invitation, permission, database)
-    state.labs.put(member.id, Private(member.id, Lab { name: member.name }))
+
+    // If the name's account has no password, that has invited it again. Failing undoes it.
+    if state.labs.has(member.id) { fail error.conflict("that's already taken", code: "taken") }
+    state.labs.insert(member.id, Private(member.id, Lab { name: member.name }))
     http.json_of(201, Registered { id: member.id, name: member.name })
       .with_token("invitation", invitation)
   })

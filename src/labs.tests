@@ -257,11 +257,8 @@ test "an invitation that was replaced can't be used to reach a sealed report" {
     (coordinator, labs, round) = five_in_a_round()
     again = "/labs/{labs[0].id}/invitation"
     kept = coordinator.post(again, "").text_at("invitation")
-    handed_over = if each(true, false) {
-      coordinator.post(again, "")
-    } else {
-      coordinator.post("/labs", `{"name":"lab0"}`)
-    }
+    expect refusal(register_name(coordinator, "lab0")) == "409 taken"
+    handed_over = coordinator.post(again, "")
 
     expect join(handed_over.text_at("invitation"), "lab0 password") == 204
     lab = log_in("lab0")
