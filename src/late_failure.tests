@@ -4,8 +4,9 @@ import server/scenarios { day, kill, Reply, move_clock, start, TestClient }
 import ./main
 import ./scenes {
   add_labs, check_lot, close_round, coordinator_settings, excuse, fail_late, ids, log_in,
-  open_round, pass_lots, refusal, report_all, TestLab,
+  open_round, pass_lots, refusal, report_all, standing_at, standings_in, TestLab,
 }
+import ./trend_scenes
 
 with scenarios
 
@@ -43,18 +44,7 @@ fn Ring.play(self, title: Str, a: Int, b: Int) -> Text {
 
 fn Ring.history(self) -> Reply { @central().client.get("/labs/{@central().id}/history") }
 
-// A standing as in "warned 2", which is with two rounds to clear.
-fn standing_at(reply: Reply, path: Str) -> Text {
-  "{reply.text_at("{path}.status")} {reply.int_at("{path}.rounds_to_clear")}"
-}
-
-// Central's standing after each of its rounds, oldest first.
-fn Ring.standings(self) -> List<Text> {
-  past = @history()
-  List
-    .filled_by(past.int_at("items.size"), at => standing_at(past, "items.{at}.standing"))
-    .reversed()
-}
+fn Ring.standings(self) -> List<Text> { standings_in(@history()) }
 
 test "a lot that fails after closing no longer counts, and the probation that it led to is lifted" {
   with_server(() => {
@@ -100,7 +90,7 @@ test "a lot that fails after closing no longer counts, and the probation that it
 // Central's grade in the round that closed last.
 fn Ring.last_grade(self) -> Text { @history().text_at("items.0.outcome.grade") }
 
-test "a poor round whose lots both fail late is skipped, whichever fails first" {
+test "a round that was poor on one lot counts as a pass once both fail late, in either order" {
   with_server(() => {
     ring = Ring()
     _ = ring.play("First", 74, 74)
@@ -110,7 +100,50 @@ test "a poor round whose lots both fail late is skipped, whichever fails first" 
     expect fail_late(ring.coordinator, second, one).status() == 200
     expect ring.last_grade() == grade and ring.standings() == ["warned 2", standing]
     expect fail_late(ring.coordinator, second, other).status() == 200
-    expect ring.last_grade() == "ungraded" and ring.standings() == ["warned 2", "warned 2"]
+    expect ring.last_grade() == "ungraded" and ring.standings() == ["warned 2", "warned 1"]
+  })
+}
+
+test "failing the lot that a laboratory did well on doesn't put it back on probation" {
+  with_server(() => {
+    var ring = trend_scenes.Ring()
+    ring.play([(90, 90), (90, 50), (50, 50), (90, 90)])
+    at_closing: List<Text> = ["warned 2", "probation 2", "probation 1", "probation 2"]
+    lifted: List<Text> = ["warned 2", "warned 1", "clear 0", "warned 2"]
+    expect standings_in(ring.history()) == at_closing
+
+    (one, other) = each(("a", "b"), ("b", "a"))
+    expect fail_late(ring.coordinator, ring.round(2), one).status() == 200
+    expect standings_in(ring.history()) == if one == "a" { lifted } else { at_closing }
+    expect fail_late(ring.coordinator, ring.round(2), other).status() == 200
+    expect standings_in(ring.history()) == lifted
+    expect ring.history().text_at("items.2.outcome.grade") == "ungraded"
+  })
+}
+
+test "once both lots fail late, a round is skipped unless one of its samples had passed" {
+  with_server(() => {
+    var ring = trend_scenes.Ring()
+    ring.play([(90, 90)])
+    second = ring.open()
+
+    // A count of 64 is questionable.
+    has_pass = each(false, true)
+    if has_pass { ring.report(second, none, 64) } else { ring.report(second, 90, 90) }
+    move_clock(day * 14)
+    ring.close(second)
+    ring.play([(50, 50), (90, 90)])
+
+    for lot in ["a", "b"] {
+      expect fail_late(ring.coordinator, second, lot).status() == 200
+    }
+
+    expect standings_in(ring.history())
+      == if has_pass {
+        ["warned 2", "warned 1", "clear 0", "warned 2"]
+      } else {
+        ["warned 2", "warned 2", "warned 1", "probation 2"]
+      }
   })
 }
 

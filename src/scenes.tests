@@ -140,3 +140,15 @@ pub fn decide_action(
 pub fn close_round(coordinator: TestClient, round: Str) -> Reply {
   coordinator.post("{round}/close", "")
 }
+
+// A standing as in "warned 2", which is with two rounds to clear.
+pub fn standing_at(reply: Reply, path: Str) -> Text {
+  "{reply.text_at("{path}.status")} {reply.int_at("{path}.rounds_to_clear")}"
+}
+
+// The standing after each round of a history, oldest first.
+pub fn standings_in(history: Reply) -> List<Text> {
+  List
+    .filled_by(history.int_at("items.size"), at => standing_at(history, "items.{at}.standing"))
+    .reversed()
+}

@@ -1,0 +1,64 @@
+// Scenes that start on the data in test/old/data, which the program at commit 2874b9a wrote.
+//
+// It has five laboratories and four closed rounds. Three always counted 50/50. The fourth counted
+// 90/90, 50/90, 50/50 and 50/50, and Central 90/90, 90/50, 50/50 and 90/90. Both lots of the second
+// round failed late, and that program skipped the round for those two, so Central is on probation.
+// Two more rounds are open: "Mistyped", which is due in 2207, and "Farthest".
+import server/scenarios { kill, start }
+import ./main
+import ./scenes { join, log_in, standings_in, TestLab }
+import ./trend_scenes { Ring }
+
+with scenarios
+
+const old_files = embed "../test/old/"
+
+// A real password hash matches nothing in a scene, so these scenes add a coordinator of their own.
+fn with_old_data(scene: fn()) {
+  scenarios.run(
+    main.main,
+    autostart: false,
+    settings: ["COORDINATOR_NAME=successor", "COORDINATOR_PASSWORD=successor password"],
+    files: old_files,
+    scene,
+  )
+}
+
+// Logs everyone in. Each laboratory is invited again, for a password that works here.
+fn rejoin() -> Ring {
+  coordinator = log_in("successor")
+  listed = coordinator.get("/labs")
+  labs = List.filled_by(5, at => {
+    id = listed.text_at("items.{at}.id")
+    invitation = coordinator.post("/labs/{id}/invitation", "").text_at("invitation")
+    expect join(invitation, "lab{at} password") == 204
+    TestLab { id, client: log_in("lab{at}") }
+  })
+
+  // The list has the newest first.
+  listed_rounds = coordinator.get("/rounds")
+  rounds = List.filled_by(6, at => "/rounds/" + listed_rounds.text_at("items.{5 - at}.id"))
+  Ring { coordinator, labs, rounds }
+}
+
+fn Ring.check_standings(self) {
+  standings = @labs.map(lab => standings_in(@coordinator.get("/labs/{lab.id}/history")))
+  for at in 0..3 { expect standings[at] == ["clear 0"; 4] }
+  expect standings[3] == ["warned 2", "warned 1", "clear 0", "clear 0"]
+  expect standings[4] == ["warned 2", "warned 1", "clear 0", "warned 2"]
+}
+
+test "saved standings are put right without a request, and the next round counts on from them" {
+  with_old_data(() => {
+    start([])
+    var ring = rejoin()
+    ring.check_standings()
+    expect ring.history().text_at("items.2.outcome.grade") == "ungraded"
+    kill()
+    start([])
+    ring.check_standings()
+
+    ring.play([(50, 50)])
+    expect ring.show().json_at("standing") == `{"status":"warned","rounds_to_clear":1}`
+  })
+}

@@ -1,0 +1,2 @@
+
+1550135321 32734 84 2 4712

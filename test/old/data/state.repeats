@@ -1,0 +1,1 @@
+s-œ¼	Á½sîÅªØÝ™½æ, Þã’ÎÅ·ÁýÍ¬›¿
