@@ -7,7 +7,7 @@ import ./lot { LateFailure, Lot }
 import ./pair { Side }
 import ./round { Round }
 import ./standing { Standing }
-import ./state { State, Step }
+import ./state { no_worse_grades_never_hurt, State, Step }
 
 // Returns the round as it now is.
 pub fn save(viewer: Viewer, edit state: State, id: Str, side: Side, failure: LateFailure) -> Round {
@@ -26,6 +26,11 @@ pub fn save(viewer: Viewer, edit state: State, id: Str, side: Side, failure: Lat
 
   claim if succeeds { identical(state, old state) or is_up_to_date(state, id) }
 
+  // Nobody is worse off than they were just before it.
+  claim if succeeds and (old state).has_true_standings() {
+    every key: (Text, Int) { state.step_is_no_worse(old state, key.0, key.1) }
+  }
+
   var round = viewer.round(state, id)
   if round.lots.at(side).uniformity is :failed { return round }
 
@@ -38,6 +43,9 @@ pub fn save(viewer: Viewer, edit state: State, id: Str, side: Side, failure: Lat
 
   state.rounds.put(id, round)
   redo_round(viewer, edit state, id)
+  prove if (old state).has_true_standings() { state.has_true_standings() }
+  prove if (old state).has_true_standings() { state.has_no_worse_grades(old state) }
+  proof no_worse_grades_never_hurt(old state, state)
   round
 }
 

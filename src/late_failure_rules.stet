@@ -37,6 +37,12 @@ pub fn State.step_is_corrected(self, before: State, lab: Str, number: Int) -> Bo
     and @step_is_up_to_date(lab, number + 1)
 }
 
+// Whether this step, if there was one, has no worse a standing than it had.
+pub fn State.step_is_no_worse(self, before: State, lab: Str, number: Int) -> Bool {
+  was = before.step_of(lab, number) else return true
+  @step_of(lab, number) is some(step) and step.standing.is_no_worse_than(was.standing)
+}
+
 // Every standing in every history follows from the grades that count today. A new store starts out
 // like this, and `State.rules` ends by proving that each change keeps it so.
 pub spec fn State.has_true_standings(self) -> Bool {
@@ -67,4 +73,45 @@ pub proof fn late_failures_never_hurt(state: State, lab: Str, number: Int) {
   }
 
   if number > 1 { late_failures_never_hurt(state, lab, number - 1) }
+}
+
+// Whether no step has lost a pass, or become poor.
+pub spec fn State.has_no_worse_grades(self, before: State) -> Bool {
+  every key: (Text, Int) {
+    if before.step_of(key.0, key.1) is some(was) {
+      @step_of(key.0, key.1) is some(step)
+        and @counted_grade(step) is some(now)
+        and before.counted_grade(was) is some(then)
+        and (now is not :poor or then is :poor)
+        and (now is not :ungraded or then is :poor | :ungraded)
+    }
+  }
+}
+
+spec fn State.counted_grade(self, step: Step) -> Grade? {
+  round = try @rounds.row(step.round_id)
+  outcome = try @outcomes.row((step.round_id, step.code))
+  lot.counted_grade(round.lots, outcome.marks)
+}
+
+pub proof fn no_worse_grades_never_hurt(before: State, after: State) {
+  claim every key: (Text, Int) {
+    if before.has_true_standings()
+        and after.has_true_standings()
+        and after.has_no_worse_grades(before) {
+      after.step_is_no_worse(before, key.0, key.1)
+    }
+  } by {
+    no_worse_up_to(before, after, key.0, key.1)
+  }
+}
+
+proof fn no_worse_up_to(before: State, after: State, lab: Str, number: Int) {
+  claim if before.has_true_standings()
+      and after.has_true_standings()
+      and after.has_no_worse_grades(before) {
+    after.step_is_no_worse(before, lab, number)
+  }
+
+  if number > 1 { no_worse_up_to(before, after, lab, number - 1) }
 }

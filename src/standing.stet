@@ -30,7 +30,7 @@ pub fn Standing.after(self, grade: Grade) -> Standing {
   }
 }
 
-pub spec fn Standing.is_no_worse_than(self, other: Standing) -> Bool {
+pub fn Standing.is_no_worse_than(self, other: Standing) -> Bool {
   Int(@status) <= Int(other.status) and @rounds_to_clear <= other.rounds_to_clear
 }
 

@@ -8,7 +8,7 @@ import server/store
 import ./action { Action }
 import ./codes { Codes }
 import ./consensus
-import ./grading { Mark }
+import ./grading { Grade, Mark }
 import ./lot { Lot }
 import ./pair { Pair, Side }
 import ./round { Round }
@@ -387,9 +387,17 @@ pub State is saved_state.Stored {
       tx.keeps_rule("an action changes no grade or standing", actions_stand_apart)
     proved require kept_actions_stand_apart
 
-    // These are only proved. The first is what `late_failures_never_hurt` rests on.
+    standings_never_worsen = history.all_changes(before.history, ((lab, number), _, _) => {
+      after.step_is_no_worse(before, lab, number)
+    })
+
+    tx.guard_rule("no saved standing gets worse", standings_never_worsen)
+
+    // These are only proved, of a store that starts out right. The first is what
+    // `late_failures_never_hurt` rests on.
     if not tx.skips_proof {
       proved require if before.has_true_standings() { after.has_true_standings() }
+      proved require if before.has_true_standings() { standings_never_worsen }
       proved require if before.all_trays_add_up() { after.all_trays_add_up() }
     }
   }

@@ -492,3 +492,13 @@ test "an action changes no grade or standing" {
     state.add_step("north", Standing {})
   }) == "an action changes no grade or standing"
 }
+
+test "no saved standing gets worse" {
+  // The other rules allow this, since the standing was better than its grade.
+  var before = with_due_round()
+  before.change_round(round => round.lots.a.uniformity = :passed)
+  before.close()
+  before.mark(Pair<Mark> { a: :missing, b: :not_counted })
+  before.add_step("north", each(Standing {}, warned.after(:satisfactory)))
+  expect broken(before, state => state.add_step("north", warned)) == "no saved standing gets worse"
+}
