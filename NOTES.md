@@ -14,8 +14,8 @@
 6. One poor round never puts me on probation, and repeated poor rounds always do.
 7. A report that was accepted isn't lost. Nothing in a closed round changes except by a late
    failure, whose time and reason everyone in the round can see.
-8. Late failures never leave me with a worse status, or more rounds to clear, than I'd have had with
-   none.
+8. No late failure leaves me with a worse status, or more rounds to clear, than I had just before it,
+   or than I'd have had with none.
 9. One round, however wild, never takes my trend's bias outside the range of its other scores.
 10. Neither a trend nor a corrective action ever changes a grade or a standing.
 11. Only I and the coordinator see my trend and my actions.
@@ -39,11 +39,11 @@
   or failed. A round can't close until both of its lots have a verdict.
 - A lot that passed can be failed at any time, and a failure can't be taken back. Failing it again
   changes nothing, but on a closed round still needs a reason.
-- A second late failure in a round can undo what the first gained. A laboratory that was poor on A
-  alone passes once A fails, and has the round skipped if B fails too.
 - A late failure is one change to the store. That has room to correct 300,000 standings but not
   600,000, which would take hundreds of ungraded rounds in a row. One that's too large gets 413, and
   saves nothing.
+- Standings that an older version saved are brought under today's rule as the service starts, before
+  it takes any request. If they can't be saved, it doesn't start, and the next start goes on with them.
 - Until closing, a laboratory isn't told the lots' names or verdicts, or which sample is from which.
 - A laboratory can replace a report until the deadline, or until closing if that comes first.
 - A round doesn't close by itself. The coordinator can close it early once nobody owes a report, and
@@ -52,8 +52,9 @@
   keeping quiet.
 - An excuse covers only what wasn't reported. Whatever was reported is still scored.
 - A lot with fewer than five reports gives no scores, but a missing report on it still counts.
-- A round in which neither sample counts is `ungraded`. It leaves a standing as it was, unless the
-  laboratory had passed it at closing. If just one counts, it gives the grade, and there's no pattern.
+- A round in which neither sample counts is `ungraded`. It leaves a standing as it was, unless a sample
+  was satisfactory or questionable at closing. If just one counts, it gives the grade, and there's no
+  pattern.
 - Only the number of normal seedlings is scored. The other two counts are published beside it.
 - A pattern comes from one round's two scores alone. It leans toward `erratic` when just one sample
   misses, and toward a bias when both do: -3.13 and -1.51 are `erratic`, while -2.19 and -13.01 are

@@ -106,8 +106,8 @@ a decision's comment each have 1 to 2,000 characters, and can't be blank.
 - **Late failure.** A lot can be failed after closing, with a `reason` of 1 to 200 characters that
   isn't blank. The round then reads as if the lot had failed before closing, except that the lot shows
   `late_failure: {at, reason}`. Each laboratory's standings are worked out again from that round on. If
-  the round is now `ungraded`, it still counts as one that isn't poor for those who were satisfactory
-  or questionable at closing, and is skipped for the rest.
+  the round is now `ungraded`, it still counts as one that isn't poor for those with at least one sample
+  that was satisfactory or questionable at closing, and is skipped for the rest.
 - **Trend.** It uses the last six `rounds` to close in which the laboratory has a `z`, after any late
   failures. With fewer than six `scores`, its `finding` is `too_few`, and it has no figures. Otherwise
   `bias` is their median, `scatter` is the median of their distances from that, and `points` is the
@@ -148,14 +148,16 @@ invitation, so the coordinator is trusted to hand those over.
   removed. Each has the time of its change.
 - Sending or deciding an action changes no round, outcome or standing. A trend is never saved.
 
-**Proved of every saved standing,** in a store that only this service has written:
+**Proved of every saved standing,** in a store that only this version of the service has written:
 - It's what the laboratory's rounds give, in the order of its history, with every failure so far taken
   into account. A round counts as poor exactly when a sample is poor or missing on a lot that hasn't
-  failed, whenever the failure was recorded.
-- It never has a worse status, or more rounds to clear, than the grades at closing would have given. A
-  second late failure in a round can still take back what the first gained.
+  failed, whenever the failure was recorded. Any other round counts as a pass exactly when a sample was
+  satisfactory or questionable at closing.
+- It never has a worse status, or more rounds to clear, than the grades at closing would have given.
+- No change, such as a late failure, gives it a worse status or more rounds to clear than it had just
+  before. That's checked on every change too.
 
-**Proved of every saved report,** in such a store: it has the right number of trays, and each adds up,
+**Proved of every saved report,** in a store that only this service has written: it has the right number of trays, and each adds up,
 under its round's sowing as that is now.
 
 **Proved of the functions that save a request.** Two things are only tested: that each route passes on
@@ -231,6 +233,8 @@ lot is issued twice.
 - That no invitation, new or replaced, leads to a report that's already sealed.
 - That whole rounds, corrections and trends, from the requests to the published JSON, agree with the
   plain model in src/model.tests.
+- That standings which an older version saved are put right at the start, even after a crash in the
+  middle of that. src/old_data.tests starts on such data, which is in test/old.
 - That reports, corrections, closings, late failures, actions and decisions survive crashes, disk faults
   and races.
 

@@ -26,6 +26,9 @@ pub fn writer_for(tx: Tx) -> Viewer {
   Viewer { id: tx.user_id, is_coordinator: tx.role >= coordinator_role }
 }
 
+// For work that nobody has asked for. It sees what a coordinator does, and only main may use it.
+pub fn viewer_at_startup() -> Viewer { Viewer { id: "", is_coordinator: true } }
+
 // Apart from its reports, a laboratory's rows are open to itself and to the coordinator.
 fn Viewer.read<T: Copy>(self, lab: Str, stored: Private<T>) -> T? {
   claim (result is not none) == (stored.owner == lab and (@is_coordinator or @id == lab))

@@ -101,7 +101,7 @@ fn play(edit rng: Rng, coordinator: TestClient, labs: [TestLab], title: Str) -> 
 }
 
 // What a laboratory's history should have for one round.
-data Past { path: Text, outcome: Published, grade_at_closing: Text, scored: Scored }
+data Past { path: Text, outcome: Published, at_closing: Published, scored: Scored }
 
 // Compares a closed round's results with the model, and returns each member's part in it.
 fn check_results(coordinator: TestClient, labs: [TestLab], played: Played) -> List<Past> {
@@ -126,7 +126,7 @@ fn check_results(coordinator: TestClient, labs: [TestLab], played: Played) -> Li
     Past {
       path,
       outcome,
-      grade_at_closing: model.outcome(at_closing, part, code).grade,
+      at_closing: model.outcome(at_closing, part, code),
       scored: model.scored(path.trim_prefix("/rounds/"), round, part),
     }
   })
@@ -140,8 +140,8 @@ fn is_no_worse(standing_json: Str, than_json: Str) -> Bool {
 
 // `expected` has the laboratory's rounds in the order that they closed.
 fn check_history(lab: TestLab, expected: [Past]) {
-  grades = expected.map(past => model.counted(past.grade_at_closing, past.outcome.grade))
-  grades_at_closing = expected.map(past => copy past.grade_at_closing)
+  grades = expected.map(past => model.counted(past.at_closing, past.outcome))
+  grades_at_closing = expected.map(past => copy past.at_closing.grade)
   shown = lab.client.get("/labs/{lab.id}")
   expect shown.json_at("standing") == model.standing_json(grades)
   expect shown.json_at("trend") == model.trend_json(expected.map(past => copy past.scored))

@@ -1,13 +1,14 @@
 // Failing a lot after its round has closed, which works out the standings again in the same change.
 // The outcomes stay as they were saved, and are read through `lot.marks_now`.
 import server/private_rows { Private }
+import server/rules
 import ./access { Viewer }
 import ./grading { Grade }
 import ./lot { LateFailure, Lot }
 import ./pair { Side }
 import ./round { Round }
 import ./standing { Standing }
-import ./state { no_worse_grades_never_hurt, State, Step }
+import ./state { database, no_worse_grades_never_hurt, State, Step }
 
 // Returns the round as it now is.
 pub fn save(viewer: Viewer, edit state: State, id: Str, side: Side, failure: LateFailure) -> Round {
@@ -49,6 +50,41 @@ pub fn save(viewer: Viewer, edit state: State, id: Str, side: Side, failure: Lat
   round
 }
 
+// Where both lots of a round failed late, older versions saved standings that skip it for a
+// laboratory that passed on just one. This corrects those, and can be stopped and run again. Each
+// laboratory has a change of its own, since all of them together may be too large for one.
+pub fn update_saved_standings(viewer: Viewer) {
+  for lab, numbers in steps_that_failed_twice(database.state()) {
+    database.change(rules.no_caller(), (state, _) => redo_steps(viewer, edit state, lab, numbers))
+  }
+}
+
+// The numbers of each laboratory's steps for the rounds whose lots both failed late.
+fn steps_that_failed_twice(state: State) -> Map<Text, List<Int>> {
+  var steps = Map<Text, List<Int>>()
+  for (id, round) in state.rounds.all().to_list() {
+    if Side.all.all(side => round.lots.at(side).late_failure is not none) {
+      for (lab, number) in state.steps_in(id) { steps.get_or_insert(lab, []).push(number) }
+    }
+  }
+
+  steps
+}
+
+fn redo_steps(viewer: Viewer, edit state: State, lab: Str, numbers: [Int]) {
+  claim if succeeds { only_corrects(old state, state) }
+
+  // Standings that are right already are left alone.
+  claim if succeeds and (old state).has_true_standings() { identical(state, old state) }
+
+  for number in numbers {
+    invariant only_corrects(old state, state)
+    invariant if (old state).has_true_standings() { identical(state, old state) }
+
+    redo_standings(viewer, edit state, lab, number)
+  }
+}
+
 spec fn only_corrects(before: State, after: State) -> Bool {
   after.history.has_same_origin(before.history) and every key: (Text, Int) {
     identical(after.history.row(key), before.history.row(key))
@@ -80,8 +116,14 @@ fn redo_standings(viewer: Viewer, edit state: State, lab: Str, first: Int) {
     only_corrects(old state, state) and state.step_is_up_to_date(lab, first)
   }
 
+  claim if succeeds and (old state).step_is_up_to_date(lab, first) { identical(state, old state) }
+
   var number = first
   loop {
+    invariant if (old state).step_is_up_to_date(lab, first) {
+      number == first and identical(state, old state)
+    }
+
     invariant number >= first and state.history.has_same_origin((old state).history)
     invariant every key: (Text, Int) {
       if key.0 == lab and first <= key.1 < number {

@@ -65,21 +65,29 @@ pub fn marks_now(lots: Pair<Lot>, at_closing: Pair<Mark>) -> Pair<Mark> {
   })
 }
 
-// The grade that moves a laboratory's standing. It's the one that's shown, except that a pass still
-// counts once late failures have left nothing to grade, or the laboratory would lose by a bad lot.
+// The grade that moves a laboratory's standing. It's the one that's shown, except that a sample's
+// pass still counts once late failures have left nothing to grade, or the laboratory would lose by
+// a bad lot.
 pub fn counted_grade(lots: Pair<Lot>, at_closing: Pair<Mark>) -> Grade {
   // A round is held against a laboratory exactly when it did badly on a lot that hasn't failed.
   claim (result is :poor)
     == ((lots.a.uniformity is not :failed and at_closing.a.grade() is :poor)
       or (lots.b.uniformity is not :failed and at_closing.b.grade() is :poor))
 
-  // A pass is never taken away, and no other round gets one that isn't shown.
-  claim if grading.grade(at_closing) is :satisfactory | :questionable {
-    result is :satisfactory | :questionable
-  } else {
+  // No sample's pass is ever wasted, and no round gets a pass without one.
+  claim if result is not :poor {
+    (result is :satisfactory | :questionable)
+      == (at_closing.a.grade() is :satisfactory | :questionable
+        or at_closing.b.grade() is :satisfactory | :questionable)
+  }
+
+  claim if grading.grade(marks_now(lots, at_closing)) is not :ungraded {
     result == grading.grade(marks_now(lots, at_closing))
   }
 
-  (was, now) = (grading.grade(at_closing), grading.grade(marks_now(lots, at_closing)))
-  if now is :ungraded and was is not :poor { was } else { now }
+  now = grading.grade(marks_now(lots, at_closing))
+  if now is not :ungraded { return now }
+  grading.grade(Pair.of(side => {
+    if at_closing.at(side).grade() is :poor { Mark.not_counted } else { at_closing.at(side) }
+  }))
 }

@@ -15,6 +15,7 @@ import ./accounts
 import ./actions
 import ./entries
 import ./labs
+import ./late_failure
 import ./privacy
 import ./results
 import ./rounds
@@ -68,6 +69,7 @@ fn main() {
       database,
       coordinator_role,
     )
+    late_failure.update_saved_standings(access.viewer_at_startup())
     cores.each(config.core_count(port), _ => {
       http.serve(
         host,

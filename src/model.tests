@@ -89,9 +89,11 @@ pub fn outcome(round: ModelRound, part: Part, code: Str) -> Published {
 }
 
 // The grade that goes toward a standing. A round that late failures have left ungraded still counts
-// for a laboratory that passed it.
-pub fn counted(at_closing: Str, now: Str) -> Text {
-  if now == "ungraded" and at_closing is "satisfactory" | "questionable" { at_closing } else { now }
+// for a laboratory that passed on either sample.
+pub fn counted(at_closing: Published, now: Published) -> Text {
+  marks = [at_closing.samples.a.mark, at_closing.samples.b.mark]
+  has_pass = marks.any(mark => mark is "satisfactory" | "questionable")
+  if now.grade == "ungraded" and has_pass { "satisfactory" } else { copy now.grade }
 }
 
 // The standing of a laboratory that has had these grades, oldest first. It looks back as far as the

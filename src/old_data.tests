@@ -4,7 +4,7 @@
 // 90/90, 50/90, 50/50 and 50/50, and Central 90/90, 90/50, 50/50 and 90/90. Both lots of the second
 // round failed late, and that program skipped the round for those two, so Central is on probation.
 // Two more rounds are open: "Mistyped", which is due in 2207, and "Farthest".
-import server/scenarios { kill, start }
+import server/scenarios { kill, set_disk_fault, start }
 import ./main
 import ./scenes { join, log_in, standings_in, TestLab }
 import ./trend_scenes { Ring }
@@ -60,5 +60,25 @@ test "saved standings are put right without a request, and the next round counts
 
     ring.play([(50, 50)])
     expect ring.show().json_at("standing") == `{"status":"warned","rounds_to_clear":1}`
+  })
+}
+
+test "whatever fails while saved standings are put right, the next start finishes the work" {
+  set_time_limit(5m)
+  with_old_data(() => {
+    simulate(() => start([]))
+    start([])
+    rejoin().check_standings()
+  })
+}
+
+test "once saved standings are right, a start needs no room on the disk for them" {
+  with_old_data(() => {
+    start([])
+    ring = rejoin()
+    kill()
+    set_disk_fault(:full, optional: true)
+    start([])
+    ring.check_standings()
   })
 }
