@@ -57,6 +57,41 @@ test "the limits apply to the figures shown" {
   })
 }
 
+test "one late failure doesn't turn scatter into a bias" {
+  (high, low, failed, before, after) = each(
+    (70, 30, 2, "erratic", "erratic,bias:4.00,scatter:0.00,points:20.00"),
+    (70, 30, 1, "erratic", "erratic,bias:-4.00,scatter:0.00,points:-20.00"),
+    (55, 45, 2, "steady", "steady,bias:1.00,scatter:0.00,points:5.00"),
+  )
+
+  with_server(() => {
+    var ring = Ring()
+    for _ in 0..3 { ring.play([(high, low), (low, high)]) }
+    shown = ring.show()
+    expect shown.text_at("trend.finding") == before and shown.json_at("trend.bias") == "0.00"
+    expect shown.json_at("trend.scatter") == if high == 70 { "4.00" } else { "1.00" }
+
+    expect fail_late(ring.coordinator, ring.round(failed), "a").status() == 200
+    expect ring.trend().replace("rounds:[6,5,4,3,2,1],scores:11,", "") == "\{finding:{after}}"
+  })
+}
+
+test "it isn't a bias if a quarter of the scores are 1.00 or more the other way" {
+  (usual, fifth, sixth, found, figures) = each(
+    (57, (57, 45), (45, 45), "erratic", "bias:1.40,scatter:0.00,points:7.00"),
+    (57, (57, 45), (45, 46), "reads_high", "bias:1.40,scatter:0.00,points:7.00"),
+    (43, (43, 55), (55, 55), "erratic", "bias:-1.40,scatter:0.00,points:-7.00"),
+    (43, (43, 55), (55, 54), "reads_low", "bias:-1.40,scatter:0.00,points:-7.00"),
+  )
+
+  with_server(() => {
+    var ring = Ring()
+    ring.play([(usual, usual); 4])
+    ring.play([fifth, sixth])
+    expect ring.trend() == "\{finding:{found},rounds:[6,5,4,3,2,1],scores:12,{figures}}"
+  })
+}
+
 expect finding(99, 0) is :steady and finding(-99, 119) is :steady
 expect finding(100, 99) is :reads_high and finding(-100, 99) is :reads_low
 expect finding(100, 100) is :steady and finding(121, 120) is :reads_high
