@@ -148,11 +148,12 @@ pub fn trend_json(closed: [Scored]) -> Text {
   bias = Figure.units(middle(z))
   scatter = Figure.units(middle(z.map(score => (score - bias.units).abs())))
   points = Figure.units(middle(used.flat_map(round => copy round.points)))
-  finding = if bias >= 1 and bias > scatter {
+  (highs, lows) = (z.count(score => score >= 100), z.count(score => score <= -100))
+  finding = if bias >= 1 and bias > scatter and 4 * lows < z.size {
     "reads_high"
-  } else if bias <= -1 and -bias > scatter {
+  } else if bias <= -1 and -bias > scatter and 4 * highs < z.size {
     "reads_low"
-  } else if scatter >= 1.2 {
+  } else if scatter >= 1.2 or bias >= 1.2 or bias <= -1.2 {
     "erratic"
   } else {
     "steady"

@@ -151,6 +151,15 @@ fn summarize(rounds: [ScoredRound]) -> Trend {
       and result.finding == finding(bias.units, scatter.units)
   }
 
+  // Nobody is told of a bias that a quarter of their scores contradict.
+  claim if result.finding is :reads_high {
+    4 * readings_of(rounds).count(reading => reading.z.units <= -100) < result.scores
+  }
+
+  claim if result.finding is :reads_low {
+    4 * readings_of(rounds).count(reading => reading.z.units >= 100) < result.scores
+  }
+
   ids = rounds.map(round => copy round.id)
   readings = rounds.flat_map(round => copy round.readings)
   if readings.size < min_scores {

@@ -1,6 +1,8 @@
 import json
+import random
 import server/scenarios { day, move_clock }
 import ./main
+import ./model { Scored }
 import ./scenes { coordinator_settings, excuse, fail_late, ids, new_round, pass_lots }
 import ./trays { Tray }
 import ./trend_scenes { Ring }
@@ -181,4 +183,41 @@ test "the mean of the middle two is cut toward zero, and the scatter is from the
   trend = summarize(rounds)
   expect trend.finding is :steady and trend.scatter == 0.5
   expect trend.bias == Figure.units(sign * 99) and trend.points == trend.bias
+}
+
+// Takes each round's scores, in hundredths.
+fn trend_of(scores: [List<Int>]) -> Trend {
+  summarize(scores.map(in_round => ScoredRound {
+    id: "",
+    readings: in_round.map(z => Reading { z: Figure.units(z), points: 0 }),
+  }))
+}
+
+test "a laboratory that misses both ways in every round isn't biased, even if two lots fail" (
+  seed: u64,
+) {
+  var rng = random.new(seed)
+  miss = 100 + rng.below(400)
+  var scores = List.filled_by(3 + rng.below(4), _ => {
+    List.filled_by(2, at => [1, -1][at] * (miss + rng.below(miss)))
+  })
+
+  for at in 0..rng.below(3) { _ = scores[at].remove(rng.below(2)) }
+  expect trend_of(scores).finding is not :reads_high | :reads_low
+}
+
+test "with scores on both sides and at each limit, a trend agrees with the plain model" (
+  seed: u64,
+) {
+  var rng = random.new(seed)
+  sizes = [0, 99, 100, 119, 120, 121, 400]
+  (sign, usual) = ([1, -1][rng.below(2)], sizes[rng.below(sizes.size)])
+  scores = List.filled_by(6, _ => List.filled_by(1 + rng.below(2), _ => match rng.below(4) {
+    0 => -sign * sizes[rng.below(sizes.size)]
+    1 => sign * sizes[rng.below(sizes.size)]
+    else => sign * usual
+  }))
+
+  expect json.encode(trend_of(scores))
+    == model.trend_json(scores.map(z => Scored { round: "", z, points: z.map(_ => 0) }))
 }
