@@ -112,8 +112,10 @@ a decision's comment each have 1 to 2,000 characters, and can't be blank.
   failures. With fewer than six `scores`, its `finding` is `too_few`, and it has no figures. Otherwise
   `bias` is their median, `scatter` is the median of their distances from that, and `points` is the
   median of (count − the lot's median) × 100 / seeds sown. It `reads_high` or `reads_low` if the size
-  of `bias` is at least 1 and more than `scatter`. If not, it's `erratic` if `scatter` is at least 1.2,
-  and else `steady`.
+  of `bias` is at least 1 and more than `scatter`, unless a quarter or more of the scores are 1 or more
+  from zero on the other side. If not, it's `erratic` if `scatter` or the size of `bias` is at least 1.2,
+  and else `steady`. So few scores can't always tell bias from scatter: a laboratory that only scatters
+  may by chance land mostly on one side, and be called biased.
 - **Fresh start.** Once an action is accepted, the trend uses only rounds that opened after it was
   sent. The latest accepted action is the one that counts.
 
@@ -190,6 +192,8 @@ what it was sent, and that a report or a verdict leaves other reports and other 
   failed. It starts afresh from the latest accepted action. That this leaves out just the rounds that
   had opened when the action was sent is only tested.
 - If the scores of all its rounds but one lie in some range, so does the bias.
+- It never `reads_high` or `reads_low` if a quarter or more of the scores that were collected are 1 or
+  more from zero on the other side.
 - It's `too_few`, with no figures, exactly when fewer than six scores were collected. Otherwise each
   figure is a median of what was collected, and the finding follows from the limits. Collecting each
   sample's score and points from the rounds is only tested, and so is taking the mean of the middle two.

@@ -17,7 +17,7 @@ const min_scores = 6
 
 // These are in hundredths.
 const bias_limit = 100
-const scatter_limit = 120
+const erratic_limit = 120
 
 pub type Finding = too_few | steady | reads_high | reads_low | erratic
 
@@ -148,16 +148,17 @@ fn summarize(rounds: [ScoredRound]) -> Trend {
         readings_of(rounds).map(reading => (reading.z.units - bias.units).abs()),
       )
       and is_median(points.units, readings_of(rounds).map(reading => reading.points.units))
-      and result.finding == finding(bias.units, scatter.units)
+      and result.finding
+        == finding(bias.units, scatter.units, readings_of(rounds).map(reading => reading.z.units))
   }
 
   // Nobody is told of a bias that a quarter of their scores contradict.
   claim if result.finding is :reads_high {
-    4 * readings_of(rounds).count(reading => reading.z.units <= -100) < result.scores
+    4 * readings_of(rounds).map(reading => reading.z.units).count(z => z <= -100) < result.scores
   }
 
   claim if result.finding is :reads_low {
-    4 * readings_of(rounds).count(reading => reading.z.units >= 100) < result.scores
+    4 * readings_of(rounds).map(reading => reading.z.units).count(z => z >= 100) < result.scores
   }
 
   ids = rounds.map(round => copy round.id)
@@ -166,10 +167,11 @@ fn summarize(rounds: [ScoredRound]) -> Trend {
     return Trend { finding: :too_few, rounds: ids, scores: readings.size }
   }
 
-  bias = median(readings.map(reading => reading.z.units))
+  scores = readings.map(reading => reading.z.units)
+  bias = median(scores)
   scatter = median(readings.map(reading => (reading.z.units - bias).abs()))
   Trend {
-    finding: finding(bias, scatter),
+    finding: finding(bias, scatter, scores),
     rounds: ids,
     scores: readings.size,
     bias: Figure.units(bias),
@@ -178,15 +180,26 @@ fn summarize(rounds: [ScoredRound]) -> Trend {
   }
 }
 
-fn finding(bias: Int, scatter: Int) -> Finding {
-  claim (result is :reads_high) == (bias >= 100 and bias > scatter)
-  claim (result is :reads_low) == (bias <= -100 and -bias > scatter)
-  claim (result is :erratic) == (scatter >= 120 and bias.abs() <= scatter)
-  claim result is not :too_few
+// `scores` are those that the two figures were worked out from.
+fn finding(bias: Int, scatter: Int, scores: [Int]) -> Finding {
+  claim (result is :reads_high)
+    == (bias >= 100 and bias > scatter and 4 * scores.count(z => z <= -100) < scores.size)
+  claim (result is :reads_low)
+    == (bias <= -100 and -bias > scatter and 4 * scores.count(z => z >= 100) < scores.size)
+  claim if result is not :reads_high | :reads_low {
+    result == if scatter >= 120 or bias.abs() >= 120 { :erratic } else { :steady }
+  }
 
-  if bias.abs() >= bias_limit and bias.abs() > scatter {
+  // The scores that are on the other side can be too few to show in `scatter`.
+  opposite = if bias > 0 {
+    scores.count(z => z <= -bias_limit)
+  } else {
+    scores.count(z => z >= bias_limit)
+  }
+
+  if bias.abs() >= bias_limit and bias.abs() > scatter and 4 * opposite < scores.size {
     return if bias > 0 { :reads_high } else { :reads_low }
   }
 
-  if scatter >= scatter_limit { :erratic } else { :steady }
+  if max(scatter, bias.abs()) >= erratic_limit { :erratic } else { :steady }
 }

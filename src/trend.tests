@@ -94,9 +94,13 @@ test "it isn't a bias if a quarter of the scores are 1.00 or more the other way"
   })
 }
 
-expect finding(99, 0) is :steady and finding(-99, 119) is :steady
-expect finding(100, 99) is :reads_high and finding(-100, 99) is :reads_low
-expect finding(100, 100) is :steady and finding(121, 120) is :reads_high
+// None of these is on either side.
+const zeros = [0; 6]
+
+expect finding(99, 0, zeros) is :steady and finding(-99, 119, zeros) is :steady
+expect finding(100, 99, zeros) is :reads_high and finding(-100, 99, zeros) is :reads_low
+expect finding(100, 100, zeros) is :steady and finding(121, 120, zeros) is :reads_high
+expect finding(119, 0, [-100; 6]) is :steady and finding(-120, 0, [100; 6]) is :erratic
 
 test "one wild round earns a warning, but doesn't make a trend" {
   with_server(() => {
