@@ -5,8 +5,8 @@ import server/scenarios { anonymous, day, kill, move_clock, Reply, start }
 import ./main
 import ./model { Terms }
 import ./scenes {
-  check_lot, close_round, coordinator_settings, decide_action, excuse, ids, pass_lots, refusal,
-  report, sample_codes, send_action,
+  check_lot, close_round, coordinator_settings, decide_action, excuse, ids, new_round_due,
+  pass_lots, refusal, report, sample_codes, send_action,
 }
 import ./trays { InTray, Tray }
 import ./trend_scenes { Ring }
@@ -163,6 +163,32 @@ test "a deadline is compared as a time, to the microsecond, and can be sent back
       expect ring.correct(round, due: ring.due(round)).body == moved.body
       expect refusal(ring.correct(round, due: ring.due(round) - 1us)) == "400 bad_deadline"
     }
+  })
+}
+
+test "no deadline is set more than 366 days ahead, at opening or in a correction" {
+  with_server(() => {
+    ring = Ring()
+    coordinator = ring.coordinator
+    too_far: List<Text> = [time.format(Clock.now() + day * 366 + 1m), "9999-12-31T23:59:59-05:00"]
+    for due in too_far {
+      refused = coordinator.post("/rounds", new_round_due("Spring", ids(ring.labs), due))
+      expect refusal(refused) == "400 bad_deadline"
+        and refused.text_at("message").contains("366 days")
+    }
+
+    request = new_round_due("Spring", ids(ring.labs), time.format(Clock.now() + week))
+    round = "/rounds/" + coordinator.post("/rounds", request).text_at("id")
+    was = coordinator.get(round).body
+    for due in too_far {
+      refused =
+        coordinator.patch(round, json.object().put("title", "Fall").put("due", due).finish())
+      expect refusal(refused) == "400 bad_deadline"
+        and refused.text_at("message").contains("366 days")
+      expect coordinator.get(round).body == was
+    }
+
+    expect ring.correct(round, due: Clock.now() + day * 366).status() == 200
   })
 }
 

@@ -4,9 +4,10 @@
 // 90/90, 50/90, 50/50 and 50/50, and Central 90/90, 90/50, 50/50 and 90/90. Both lots of the second
 // round failed late, and that program skipped the round for those two, so Central is on probation.
 // Two more rounds are open: "Mistyped", which is due in 2207, and "Farthest".
+import json
 import server/scenarios { kill, set_disk_fault, start }
 import ./main
-import ./scenes { join, log_in, standings_in, TestLab }
+import ./scenes { join, log_in, refusal, standings_in, TestLab }
 import ./trend_scenes { Ring }
 
 with scenarios
@@ -80,5 +81,32 @@ test "once saved standings are right, a start needs no room on the disk for them
     set_disk_fault(:full, optional: true)
     start([])
     ring.check_standings()
+  })
+}
+
+test "a saved round keeps a far deadline, and can be given it again but no later one" {
+  (number, written, shown) = each(
+    (5, "2207-03-15T12:00:00Z", "2207-03-15T12:00:00.000Z"),
+    (6, "9999-12-31T23:59:59-05:00", "+010000-01-01T04:59:59.000Z"),
+  )
+
+  with_old_data(() => {
+    start([])
+    ring = rejoin()
+    (coordinator, round) = (ring.coordinator, ring.round(number))
+    expect coordinator.get(round).text_at("due") == shown
+    for due in [written, shown] {
+      corrected =
+        coordinator.patch(round, json.object().put("title", "Spring").put("due", due).finish())
+      expect corrected.status() == 200 and corrected.text_at("title") == "Spring"
+      expect corrected.text_at("due") == shown
+    }
+
+    expect refusal(coordinator.patch(round, `{"due":"9999-12-31T23:59:59-06:00"}`))
+      == "400 bad_deadline"
+
+    // The round can still be played.
+    ring.report(round, 50, 50)
+    ring.close(round)
   })
 }

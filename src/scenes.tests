@@ -40,9 +40,13 @@ pub fn ids(labs: [TestLab]) -> List<Text> { labs.map(lab => copy lab.id) }
 
 // A request for a round whose samples are one tray of 100 seeds, and that's due in two weeks.
 pub fn new_round(title: Str, labs: [Text]) -> Text {
+  new_round_due(title, labs, time.format(Clock.now() + day * 14))
+}
+
+pub fn new_round_due(title: Str, labs: [Text], due: Str) -> Text {
   json.object()
     .put("title", title)
-    .put("due", time.format(Clock.now() + day * 14))
+    .put("due", due)
     .object("sowing", json.object().put("trays", 1).put("seeds_per_tray", 100))
     .object("lots", json.object().put("a", "{title} wheat").put("b", "{title} barley"))
     .put("labs", labs)
