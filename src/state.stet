@@ -171,6 +171,16 @@ pub State is saved_state.Stored {
       tx.keeps_rule("no round is removed, and no deadline moves earlier", deadlines_only_extend)
     proved require kept_deadlines_only_extend
 
+    // `tx.now` is in whole milliseconds, so the deadline is taken in those too.
+    deadlines_are_near = rounds.all_changes(before.rounds, (_, old_round, new_round) => {
+      round = new_round else return true
+      old_round?.due == round.due or round.due.ms() <= (tx.now + 24h * 366).ms()
+    })
+
+    kept_deadlines_are_near =
+      tx.keeps_rule("no deadline is set more than 366 days ahead", deadlines_are_near)
+    proved require kept_deadlines_are_near
+
     // `trays_add_up` only looks at a report as it's saved, so this keeps it true afterward.
     reports_fix_sowing = rounds.all_changes(before.rounds, (id, old_round, new_round) => {
       was = old_round else return true

@@ -95,6 +95,21 @@ test "no round is removed, and no deadline moves earlier" {
   expect broken(with_round(), state => state.rounds.remove("spring")) == rule
 }
 
+test "no deadline is set more than 366 days ahead" {
+  limit = Moment.epoch() + 24h * 366
+  (due, rule) = each<(Moment, Text?)>(
+    (limit, none),
+    (limit + 1ms, some("no deadline is set more than 366 days ahead")),
+  )
+  var before = with_round()
+  expect broken(before, state => state.change_round(round => round.due = due)) == rule
+
+  before.change_round(round => round.due = due)
+  expect broken(before, state => state.change_round(round => round.title = "Fall")) is none
+  opened = before.rounds.get("spring") else panic("it was just added")
+  expect broken(State {}, state => state.rounds.put("spring", opened)) == rule
+}
+
 test "an entry keeps its laboratory and its codes" {
   rule = "an entry keeps its laboratory and its codes"
   key = ("spring", "north")
