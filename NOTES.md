@@ -22,6 +22,7 @@
 12. My deadline never moves earlier.
 13. A correction to a round is made whole, or it's refused with a reason and changes nothing.
 14. Registering a laboratory never changes, or gives access to, one that's already registered.
+15. No deadline is ever set more than 366 days ahead.
 
 ## Other rules
 - A round has 5 to 1,000 laboratories and one pair of lots, and a sample has up to 40 trays of up to
@@ -29,6 +30,9 @@
 - The coordinator can correct a round's title, deadline and sowing until it closes. A new deadline has
   to be later than the present one, and in the future. If the present one has passed, that opens
   reporting again. Giving a field the value that it has is allowed in any open round.
+- The 366 days are of 24 hours each, from the time of the request, and are compared in whole
+  milliseconds. A round that an older version saved keeps its deadline, however far off. It can't be
+  moved back, and one past the year 9999 is still shown with a year such as `+010000`.
 - A round's first report fixes its sowing, even if it's on a failed lot or from an excused laboratory.
   A correction with a different sowing is then 409 `has_reports`, even if it has as many seeds in all.
 - A correction is refused for who sent it (401 or 403), then for its form (400), and then with 404,

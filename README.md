@@ -76,9 +76,9 @@ which is the last page's `next`.
 | `POST /labs/:id/actions` | Laboratory | Answers its trend with `{text}`. It's 409 `action_waiting` if one is waiting, or else `no_finding` if the trend is `steady` or `too_few` |
 | `GET /labs/:id/actions` | Both | Its actions, latest first and paged, each `waiting`, `accepted` or `declined` |
 | `PUT /labs/:id/actions/:number/decision` | Coordinator | `{accepted, comment}`. A second decision is 409 `decided` |
-| `POST /rounds` | Coordinator | Opens `{title, due, sowing, lots: {a, b}, labs}`. `sowing` defaults to 4 trays of 100 |
+| `POST /rounds` | Coordinator | Opens `{title, due, sowing, lots: {a, b}, labs}`. `sowing` defaults to 4 trays of 100. A deadline that's past or more than 366 days ahead is 400 `bad_deadline` |
 | `GET /rounds`, `GET /rounds/:id` | Both | The rounds, paged, or one of them |
-| `PATCH /rounds/:id` | Coordinator | Corrects one or more of an open round's `{title, due, sowing}`, and gives the round. `sowing` needs both numbers. A new deadline that's earlier or past is 400 `bad_deadline`, and a new sowing is 409 `has_reports` once anyone has reported |
+| `PATCH /rounds/:id` | Coordinator | Corrects one or more of an open round's `{title, due, sowing}`, and gives the round. `sowing` needs both numbers. A new deadline that's earlier, past or more than 366 days ahead is 400 `bad_deadline`, and a new sowing is 409 `has_reports` once anyone has reported |
 | `GET /rounds/:id/entries` | Coordinator | Whose codes are whose, which lot goes in each packet, and who has reported |
 | `PUT /rounds/:id/entries/:lab/excused` | Coordinator | `{is_excused}`, as when a parcel is lost |
 | `PUT /rounds/:id/lots/:lot/uniformity` | Coordinator | `{passed}`, for lot `a` or `b`. After closing, only `{passed: false, reason}` |
@@ -131,6 +131,7 @@ invitation, so the coordinator is trusted to hand those over.
 - Only a coordinator registers a laboratory, and never under an id that's already registered.
 - Only a coordinator changes a round. A round keeps its laboratories, their codes and its lots' names.
   Its deadline never moves earlier, and it keeps its sowing once it has a report.
+- No deadline is set more than 366 days after the change that sets it, to the millisecond.
 - A report is saved only by its own laboratory, before the deadline and before closing, and is never
   removed. It has the right number of trays, and each adds up to the seeds sown.
 - A lot that has failed its check stays failed. If it failed before closing, no sample of it is scored

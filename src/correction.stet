@@ -3,7 +3,7 @@ import error
 import json { Json }
 import ./access { Viewer }
 import ./lot { Label }
-import ./round { Round }
+import ./round { check_not_too_far, Round }
 import ./state { State }
 import ./trays { Sowing, TrayCount, TraySize }
 
@@ -48,6 +48,7 @@ pub fn save(viewer: Viewer, edit state: State, id: Str, given: Correction, now: 
   if given.due is some(due) and due != round.due {
     error.check(due > round.due, "a deadline can only move later", code: "bad_deadline")
     error.check(due > now, "the new deadline has already passed", code: "bad_deadline")
+    check_not_too_far(due, now)
     round.due = due
   }
 

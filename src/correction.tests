@@ -153,10 +153,10 @@ test "a deadline is compared as a time, to the microsecond, and can be sent back
     var ring = Ring()
     round = ring.open_sprnig()
     for written in [
-      "2030-01-01T17:30:00+05:30",
-      "2030-01-01T12:00:00Z",
-      "2030-01-01T12:00:00.123456789Z",
-      "9999-12-31T23:59:59Z",
+      "2028-01-01T17:30:00+05:30",
+      "2028-01-01T12:00:00Z",
+      "2028-01-01T12:00:00.123456789Z",
+      "2028-02-29T23:59:59Z",
     ] {
       moved = ring.coordinator.patch(round, json.object().put("due", written).finish())
       expect moved.status() == 200 and ring.due(round) == time.parse(written)
@@ -393,7 +393,7 @@ test "corrections agree with the plain model, as time passes, reports come in an
       move_clock(1h * rng.below(4) + 1m)
       var wanted = copy terms, sent = Sent { title: none, due: none, sowing: none }
       if rng.below(2) == 0 {
-        wanted.due += 1h * [-1, 0, 1, 3, 14][rng.below(5)]
+        wanted.due += 1h * [-1, 0, 1, 3, 14, 367 * 24][rng.below(6)]
         sent.due = wanted.due
       }
 

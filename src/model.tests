@@ -175,6 +175,7 @@ pub fn correction_refusal(
 ) -> Text? {
   if is_closed { return "409 closed" }
   if wanted.due < was.due or was.due < wanted.due <= now { return "400 bad_deadline" }
+  if wanted.due != was.due and wanted.due - now > 24h * 366 { return "400 bad_deadline" }
   if has_report and wanted.sowing != was.sowing { return "409 has_reports" }
   none
 }

@@ -13,7 +13,7 @@ import ./late_failure
 import ./lot { Label, LateFailure, Lot }
 import ./paging { Page, Wanted }
 import ./pair { Pair, Side }
-import ./round { Round }
+import ./round { check_not_too_far, Round }
 import ./state { database, Entry, State }
 import ./trays { Sowing }
 
@@ -57,6 +57,7 @@ fn open(coordinator: Staff<Text>, request: Request, new: NewRound) -> Response {
   database.write(request, coordinator, (state, tx) => {
     check_labs(state, new.labs)
     error.check(tx.now < new.due, "the deadline has already passed", code: "bad_deadline")
+    check_not_too_far(new.due, tx.now)
     id = tx.new_id()
     lots = Pair.of(side => Lot { name: new.lots.at(side) })
     round = Round { title: new.title, due: new.due, sowing: new.sowing, lots }

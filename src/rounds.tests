@@ -81,13 +81,13 @@ test "a laboratory is shown the deadline and the sowing as they were set, and th
     labs = add_labs(coordinator, 5)
     request = json.object()
       .put("title", "Spring")
-      .put("due", "2030-01-01T17:30:00+05:30")
+      .put("due", "2028-01-01T17:30:00+05:30")
       .object("lots", json.object().put("a", "wheat").put("b", "barley"))
       .put("labs", ids(labs))
       .finish()
     round = "/rounds/" + coordinator.post("/rounds", request).text_at("id")
     seen = labs[0].client.get(round)
-    expect seen.text_at("due") == "2030-01-01T12:00:00.000Z"
+    expect seen.text_at("due") == "2028-01-01T12:00:00.000Z"
     expect seen.json_at("sowing") == `{"trays":4,"seeds_per_tray":100}`
 
     for lot in ["a", "b"] { _ = check_lot(coordinator, round, lot, false) }
