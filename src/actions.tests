@@ -5,7 +5,9 @@ import time
 import server/scenarios { day, kill, move_clock, Reply, start }
 import ./main
 import ./model { Counts, ModelRound, Part }
-import ./scenes { coordinator_settings, excuse, decide_action, fail_late, refusal, send_action }
+import ./scenes {
+  coordinator_settings, excuse, decide_action, fail_late, refusal, send_action, standing_at,
+}
 import ./trend_scenes { Ring }
 
 with scenarios
@@ -68,6 +70,47 @@ test "a laboratory with a finding sends an action, which waits" {
     for lab in 0..5 {
       expect listed.json_at("items.{lab}.action_waiting") == "{lab == 4}"
     }
+  })
+}
+
+test "a laboratory on probation sends an action though its trend is steady, and stays on probation" {
+  with_server(() => {
+    var ring = Ring()
+    ring.play([(50, 50); 4])
+    ring.play([(90, 90); 2])
+    expect standing_at(ring.show(), "standing") == "probation 2"
+    expect ring.show().text_at("trend.finding") == "steady"
+
+    sent = ring.send()
+    expect sent.status() == 201 and sent.int_at("number") == 1
+    expect refusal(ring.send()) == "409 action_waiting"
+    expect ring.decide(1, true).status() == 200
+    expect standing_at(ring.show(), "standing") == "probation 2"
+    expect ring.trend() == `{finding:too_few,rounds:[],scores:0}`
+
+    other = ring.labs[0]
+    shown = other.client.get("/labs/{other.id}")
+    expect standing_at(shown, "standing") == "clear 0"
+      and shown.text_at("trend.finding") == "steady"
+    expect refusal(send_action(other.client, other.id, "Recalibrated")) == "409 no_finding"
+  })
+}
+
+test "a warned laboratory sends an action with too few scores, which outlasts the warning" {
+  with_server(() => {
+    var ring = Ring()
+    ring.play([(90, 90)])
+    expect standing_at(ring.show(), "standing") == "warned 2"
+    expect ring.show().text_at("trend.finding") == "too_few"
+    expect ring.send().status() == 201
+
+    for lot in ["a", "b"] {
+      expect fail_late(ring.coordinator, ring.round(1), lot).status() == 200
+    }
+
+    expect standing_at(ring.show(), "standing") == "clear 0" and ring.is_waiting()
+    expect ring.decide(1, false).status() == 200
+    expect refusal(ring.send()) == "409 no_finding"
   })
 }
 
