@@ -69,6 +69,9 @@ fn file_action(edit state: State, edit tx: Tx, text: Statement) -> ActionView {
 
 // Refuses unless the laboratory has a finding to answer, and returns its action's number.
 pub fn check_action(viewer: Viewer, state: State) -> Int {
+  // One that's warned or on probation is never turned away, unless it has an action waiting.
+  claim if is_under_warning(state, viewer.id) and has_none_waiting(state, viewer.id) { succeeds }
+
   if viewer.has_action_waiting(state, viewer.id) {
     fail error.conflict("an action is already waiting for a decision", code: "action_waiting")
   }
@@ -78,6 +81,16 @@ pub fn check_action(viewer: Viewer, state: State) -> Int {
   }
 
   state.actions.count_under(viewer.id) + 1
+}
+
+spec fn is_under_warning(state: State, lab: Str) -> Bool {
+  rounds = state.history.count_under(lab)
+  rounds > 0 and state.step_of(lab, rounds) is some(step) and step.standing.status is not :clear
+}
+
+spec fn has_none_waiting(state: State, lab: Str) -> Bool {
+  sent = state.actions.count_under(lab)
+  sent == 0 or state.action_of(lab, sent)?.decision is not none
 }
 
 fn list(caller: SignedIn<Text>, request: Request, id: Str, wanted: Wanted) -> Page<ActionView> {

@@ -307,9 +307,11 @@ test "whatever fails, of two decisions made together only one holds, and the tre
 }
 
 // What the model knows of Central. Rounds are places in `rounds`, which is in the order that they
-// opened. `waiting` and `start` say how many had opened when an action was sent.
+// opened, and `at_closing` has them without their late failures. `waiting` and `start` say how many
+// had opened when an action was sent.
 data Story {
   rounds: List<ModelRound> = [],
+  at_closing: List<ModelRound> = [],
   open: List<Int> = [],
   closed: List<Int> = [],
   sent: Int = 0,
@@ -323,6 +325,13 @@ fn Story.trend_json(self, ring: Ring) -> Text {
   }))
 }
 
+fn Story.standing_json(self) -> Text {
+  model.standing_json(@closed.map(at => {
+    part = @rounds[at].parts[4]
+    model.counted(model.outcome(@at_closing[at], part, ""), model.outcome(@rounds[at], part, ""))
+  }))
+}
+
 fn part_with(counts: [Int?; 2]) -> Part {
   trays = List.filled_by(2, lot => counts[lot].map(normal => {
     List.filled(1, Counts { normal, abnormal: 0, ungerminated: 100 - normal })
@@ -331,23 +340,31 @@ fn part_with(counts: [Int?; 2]) -> Part {
   Part { is_excused: true, trays: [trays[0], trays[1]] }
 }
 
-// Opens a round and reports on it. Central is excused, and may leave a sample out.
+// Opens a round and reports on it. Central is excused, and may leave a sample out or get one wrong.
 fn Story.open_round(edit self, edit ring: Ring, edit rng: Rng, usual: Int) {
-  counts = List.filled_by(2, _ => if rng.below(8) == 0 { none } else { some(usual + rng.below(9)) })
+  counts = List.filled_by(2, _ => match rng.below(8) {
+    0 => none
+    1 => some(90)
+    else => some(usual + rng.below(9))
+  })
+
   round = ring.open()
   ring.report(round, counts[0], counts[1])
   expect excuse(ring.coordinator, round, ring.central()).status() == 200
   parts = List.filled(4, part_with([50, 50])) + [part_with([counts[0], counts[1]])]
   @open.push(@rounds.size)
-  @rounds.push(ModelRound { sown: 100, passed: [true, true], parts })
+  played = ModelRound { sown: 100, passed: [true, true], parts }
+  @rounds.push(played)
+  @at_closing.push(played)
 }
 
 fn Story.send(edit self, ring: Ring) {
   finding = json.parse(@trend_json(ring)).at("finding").text()
+  status = json.parse(@standing_json()).at("status").text()
   reply = ring.send()
   if @waiting is not none {
     expect refusal(reply) == "409 action_waiting"
-  } else if finding is "steady" | "too_few" {
+  } else if status == "clear" and finding is "steady" | "too_few" {
     expect refusal(reply) == "409 no_finding"
   } else {
     @sent += 1
@@ -356,7 +373,9 @@ fn Story.send(edit self, ring: Ring) {
   }
 }
 
-test "over many rounds, failures and actions, a trend agrees with a plain model" (seed: u64) {
+test "over many rounds, failures and actions, a trend and a standing agree with a plain model" (
+  seed: u64,
+) {
   set_time_limit(5m)
   with_server(() => {
     var rng = random.new(seed), ring = Ring(), story = Story {}
@@ -384,6 +403,7 @@ test "over many rounds, failures and actions, a trend agrees with a plain model"
       }
 
       expect ring.show().json_at("trend") == story.trend_json(ring)
+      expect ring.show().json_at("standing") == story.standing_json()
       expect ring.is_waiting() == (story.waiting is not none)
     }
   })
