@@ -3,8 +3,8 @@
 An HTTP service that compares laboratories' sealed results on matching seed samples. A coordinator
 opens a round on two seed lots, and each laboratory gets a coded sample of each and reports its
 counts in private. Closing the round scores everyone against a consensus, says who is biased and who
-is erratic, and moves each laboratory's standing. Across rounds, each laboratory has a trend, which it
-can answer with a corrective action. NOTES.md has the rules.
+is erratic, and moves each laboratory's standing. Across rounds, each laboratory has a trend. It can
+answer that, or a warning or probation, with a corrective action. NOTES.md has the rules.
 
 ## Running it
 
@@ -73,7 +73,7 @@ which is the last page's `next`.
 | `GET /labs` | Coordinator | Every laboratory, as in the next row, paged |
 | `GET /labs/:id` | Both | Its `standing`, its `trend`, and `action_waiting` |
 | `GET /labs/:id/history` | Both | Its outcome and standing in each closed round, paged |
-| `POST /labs/:id/actions` | Laboratory | Answers its trend with `{text}`. It's 409 `action_waiting` if one is waiting, or else `no_finding` if the trend is `steady` or `too_few` |
+| `POST /labs/:id/actions` | Laboratory | Answers its trend or standing with `{text}`. It's 409 `action_waiting` if one is waiting, or else `no_finding` if it's `clear` and its trend is `steady` or `too_few` |
 | `GET /labs/:id/actions` | Both | Its actions, latest first and paged, each `waiting`, `accepted` or `declined` |
 | `PUT /labs/:id/actions/:number/decision` | Coordinator | `{accepted, comment}`. A second decision is 409 `decided` |
 | `POST /rounds` | Coordinator | Opens `{title, due, sowing, lots: {a, b}, labs}`. `sowing` defaults to 4 trays of 100. A deadline that's past or more than 366 days ahead is 400 `bad_deadline` |
@@ -170,8 +170,10 @@ what it was sent, and that a report or a verdict leaves other reports and other 
   nothing. A deadline that it moves is in the future. Which refusal it gets is only tested.
 - A uniformity verdict or a late failure is saved as it was given, and the round's other lot stays as it
   was. A late failure of a lot that has already failed changes nothing.
-- An action is saved with the text that was given, and only if the trend is `reads_high`, `reads_low`
-  or `erratic`. A decision is saved as it was given, and for that action alone.
+- An action is saved with the text that was given, and only if the laboratory is `warned` or on
+  `probation`, or its trend is `reads_high`, `reads_low` or `erratic`. One that's `warned` or on
+  `probation` passes that check whenever it has no action waiting. A decision is saved as it was given,
+  and for that action alone.
 
 **Proved of the scoring:**
 - If more than half of the counts lie in some range, then whatever the rest are, the median lies in

@@ -1,4 +1,5 @@
-// A corrective action: what a laboratory says it has done about its trend, and the answer.
+// A corrective action: what a laboratory says it has done about its trend or standing, and the
+// answer.
 import unicode
 
 pub type Statement = Text

@@ -1,5 +1,5 @@
-// The routes by which a laboratory answers its trend with a corrective action, and the coordinator
-// decides on it.
+// The routes by which a laboratory answers its trend or its standing with a corrective action, and
+// the coordinator decides on it.
 import error
 import json { Json }
 import server/http { Later, Request, Response, SignedIn, Staff }
@@ -50,8 +50,9 @@ fn send(caller: SignedIn<Text>, request: Request, id: Str, new: Later<NewAction>
 // Saves it as the caller's own.
 fn file_action(edit state: State, edit tx: Tx, text: Statement) -> ActionView {
   claim if succeeds {
-    trend.of_rounds(trend.rounds_in_trend(old state, tx.user_id)).finding is :reads_high
-      | :reads_low | :erratic
+    is_under_warning(old state, tx.user_id)
+      or trend.of_rounds(trend.rounds_in_trend(old state, tx.user_id)).finding is :reads_high
+        | :reads_low | :erratic
   }
 
   // It's saved as it was sent.
@@ -67,20 +68,25 @@ fn file_action(edit state: State, edit tx: Tx, text: Statement) -> ActionView {
   view(number, action)
 }
 
-// Refuses unless the laboratory has a finding to answer, and returns its action's number.
+// Refuses unless the laboratory has a finding or a poor round to answer, and returns its action's
+// number.
 pub fn check_action(viewer: Viewer, state: State) -> Int {
-  // One that's warned or on probation is never turned away, unless it has an action waiting.
-  claim if is_under_warning(state, viewer.id) and has_none_waiting(state, viewer.id) { succeeds }
-
   if viewer.has_action_waiting(state, viewer.id) {
     fail error.conflict("an action is already waiting for a decision", code: "action_waiting")
   }
 
-  if trend.of_lab(viewer, state, viewer.id).finding is :steady | :too_few {
+  if viewer.standing(state, viewer.id).status is :clear
+      and trend.of_lab(viewer, state, viewer.id).finding is :steady | :too_few {
     fail error.conflict("the trend has no finding to answer", code: "no_finding")
   }
 
   state.actions.count_under(viewer.id) + 1
+}
+
+// One that's warned or on probation is never turned away, unless it has an action waiting.
+pub proof fn a_warning_can_always_be_answered(viewer: Viewer, state: State) {
+  require is_under_warning(state, viewer.id), has_none_waiting(state, viewer.id)
+  claim not (check_action(viewer, state) fails _)
 }
 
 spec fn is_under_warning(state: State, lab: Str) -> Bool {
