@@ -1,9 +1,7 @@
 # Notes
 
 ## Open questions
-- Should the sowing be correctable once a laboratory has reported? The ticket on corrections doesn't
-  say. A saved report fits only the sowing that it was made for, so keeping it would break rule 2, and
-  discarding or rescaling it would break rules 1 and 7. For now, that correction is refused.
+None.
 
 ## Rules that must always hold
 1. Nobody but my laboratory can see or change my counts before the round closes.
