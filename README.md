@@ -160,8 +160,8 @@ invitation, so the coordinator is trusted to hand those over.
 - No change, such as a late failure, gives it a worse status or more rounds to clear than it had just
   before. That's checked on every change too.
 
-**Proved of every saved report,** in a store that only this service has written: it has the right number of trays, and each adds up,
-under its round's sowing as that is now.
+**Proved of every saved report,** in a store that only this service has written: it has the right number
+of trays, and each adds up, under its round's sowing as that is now.
 
 **Proved of the functions that save a request.** Two things are only tested: that each route passes on
 what it was sent, and that a report or a verdict leaves other reports and other rounds' lots alone.

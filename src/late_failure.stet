@@ -44,6 +44,8 @@ pub fn save(viewer: Viewer, edit state: State, id: Str, side: Side, failure: Lat
 
   state.rounds.put(id, round)
   redo_round(viewer, edit state, id)
+
+  // The standings still follow from the grades that count, and none of those has got worse.
   prove if (old state).has_true_standings() { state.has_true_standings() }
   prove if (old state).has_true_standings() { state.has_no_worse_grades(old state) }
   proof no_worse_grades_never_hurt(old state, state)
@@ -79,7 +81,6 @@ fn redo_steps(viewer: Viewer, edit state: State, lab: Str, numbers: [Int]) {
 
   for number in numbers {
     invariant only_corrects(old state, state)
-    invariant if (old state).has_true_standings() { identical(state, old state) }
 
     redo_standings(viewer, edit state, lab, number)
   }

@@ -403,8 +403,8 @@ pub State is saved_state.Stored {
 
     tx.guard_rule("no saved standing gets worse", standings_never_worsen)
 
-    // These are only proved, of a store that starts out right. The first is what
-    // `late_failures_never_hurt` rests on.
+    // These are proved of a store that starts out right, and only the second is checked as it runs.
+    // The first is what `late_failures_never_hurt` rests on.
     if not tx.skips_proof {
       proved require if before.has_true_standings() { after.has_true_standings() }
       proved require if before.has_true_standings() { standings_never_worsen }
