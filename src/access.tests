@@ -2,18 +2,13 @@
 // anything different by any route.
 import server/scenarios { checkpoint, Reply, TestClient, wait }
 import server/two_worlds
-import ./main
 import ./scenes {
-  add_labs, check_lot, close_round, coordinator_settings, excuse, five_in_a_round, ids, log_in,
-  new_round, open_round, pass_lots, report, sample_codes, send_action, TestLab, decide_action,
+  add_labs, check_lot, close_round, decide_action, excuse, five_in_a_round, ids, log_in, new_round,
+  open_round, pass_lots, report, sample_codes, send_action, TestLab, with_server,
 }
 import ./trend_scenes { Ring }
 
 with scenarios
-
-fn with_server(scene: fn()) {
-  scenarios.run(main.main, settings: coordinator_settings, scene)
-}
 
 // These are the writes that the search can't make up by itself.
 fn try_writes(own: TestLab, round: Str) {

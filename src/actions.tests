@@ -3,18 +3,11 @@ import random { Rng }
 import tasks
 import time
 import server/scenarios { day, kill, move_clock, Reply, start }
-import ./main
 import ./model { Counts, ModelRound, Part }
-import ./scenes {
-  coordinator_settings, excuse, decide_action, fail_late, refusal, send_action, standing_at,
-}
+import ./scenes { decide_action, excuse, fail_late, refusal, send_action, standing_at, with_server }
 import ./trend_scenes { Ring }
 
 with scenarios
-
-fn with_server(scene: fn()) {
-  scenarios.run(main.main, settings: coordinator_settings, scene)
-}
 
 // Central has had three rounds, and reads high.
 fn reading_high() -> Ring {

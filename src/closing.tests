@@ -1,18 +1,13 @@
 import json
 import random { Rng }
 import server/scenarios { day, move_clock, TestClient }
-import ./main
 import ./model { Counts, ModelRound, Part, Published, Scored }
 import ./scenes {
-  add_labs, check_lot, close_round, coordinator_settings, excuse, fail_late, five_in_a_round, ids,
-  log_in, new_round, open_round, pass_lots, report_all, TestLab,
+  add_labs, check_lot, close_round, excuse, fail_late, ids, log_in, new_round, open_round,
+  pass_lots, report_all, TestLab, with_server,
 }
 
 with scenarios
-
-fn with_server(scene: fn()) {
-  scenarios.run(main.main, settings: coordinator_settings, scene)
-}
 
 test "a laboratory that reported and was excused too is scored, and is in the consensus" {
   with_server(() => {

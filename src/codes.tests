@@ -1,12 +1,7 @@
 import server/scenarios
-import ./main
-import ./scenes { add_labs, check_lot, close_round, coordinator_settings, ids, log_in, open_round }
+import ./scenes { add_labs, check_lot, close_round, ids, log_in, open_round, with_server }
 
 with scenarios
-
-fn with_server(scene: fn()) {
-  scenarios.run(main.main, settings: coordinator_settings, scene)
-}
 
 // Expects one laboratory's codes of one kind, from 60 rounds, to have only their prefix in common.
 fn expect_no_pattern(issued: [Text], prefix: Str) {

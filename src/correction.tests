@@ -2,20 +2,15 @@ import random
 import tasks
 import time
 import server/scenarios { anonymous, day, kill, move_clock, Reply, start }
-import ./main
 import ./model { Terms }
 import ./scenes {
-  check_lot, close_round, coordinator_settings, decide_action, excuse, ids, new_round_due,
-  pass_lots, refusal, report, sample_codes, send_action,
+  check_lot, close_round, decide_action, excuse, ids, new_round_due, pass_lots, refusal, report,
+  sample_codes, send_action, with_server,
 }
 import ./trays { InTray, Tray }
 import ./trend_scenes { Ring }
 
 with scenarios
-
-fn with_server(scene: fn()) {
-  scenarios.run(main.main, settings: coordinator_settings, scene)
-}
 
 const week = day * 7
 

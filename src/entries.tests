@@ -1,14 +1,9 @@
 import server/scenarios
-import ./main
 import ./scenes {
-  add_lab, coordinator_settings, excuse, five_in_a_round, ids, open_round, report, sample_codes,
+  add_lab, excuse, five_in_a_round, ids, open_round, report, sample_codes, with_server,
 }
 
 with scenarios
-
-fn with_server(scene: fn()) {
-  scenarios.run(main.main, settings: coordinator_settings, scene)
-}
 
 test "the coordinator sees which lot goes in each packet, and which have been reported" {
   with_server(() => {

@@ -2,17 +2,12 @@ import json
 import random
 import tasks
 import server/scenarios { day, kill, move_clock, Reply, start, TestClient }
-import ./main
 import ./scenes {
-  add_lab, add_labs, check_lot, close_round, coordinator_settings, five_in_a_round, ids, join,
-  refusal, report, sample_codes, log_in, open_round, pass_lots, report_all, TestLab,
+  add_lab, add_labs, check_lot, close_round, five_in_a_round, ids, join, log_in, open_round,
+  pass_lots, refusal, report, report_all, sample_codes, TestLab, with_server,
 }
 
 with scenarios
-
-fn with_server(scene: fn()) {
-  scenarios.run(main.main, settings: coordinator_settings, scene)
-}
 
 // Returns a round that's ready to close. The first laboratory finds `a` and `b`, and the other four
 // find about 90 and 70.

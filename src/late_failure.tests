@@ -1,18 +1,13 @@
 import tasks
 import time
 import server/scenarios { day, kill, Reply, move_clock, start, TestClient }
-import ./main
 import ./scenes {
-  add_labs, check_lot, close_round, coordinator_settings, excuse, fail_late, ids, log_in,
-  open_round, pass_lots, refusal, report_all, standing_at, standings_in, TestLab,
+  add_labs, check_lot, close_round, excuse, fail_late, ids, log_in, open_round, pass_lots, refusal,
+  report_all, standing_at, standings_in, TestLab, with_server,
 }
 import ./trend_scenes
 
 with scenarios
-
-fn with_server(scene: fn()) {
-  scenarios.run(main.main, settings: coordinator_settings, scene)
-}
 
 // A coordinator and five laboratories. The last is Central, whose counts each scene chooses.
 data Ring { coordinator: TestClient, labs: List<TestLab> }

@@ -4,13 +4,11 @@ import server/access_test { Customer }
 import server/request_search
 import server/scenarios { anonymous, day, kill, start, wait }
 import ./scenes {
-  add_lab, check_lot, close_round, coordinator_settings, join, log_in, open_round, report,
-  decide_action, ids, pass_lots, report_all, refusal, send_action, sample_codes,
+  add_lab, check_lot, close_round, decide_action, ids, join, log_in, open_round, pass_lots, refusal,
+  report, report_all, sample_codes, send_action, with_server,
 }
 
 with scenarios
-
-fn with_server(scene: fn()) { scenarios.run(main, settings: coordinator_settings, scene) }
 
 test "only the coordinator registers a laboratory, and a name is used once" {
   with_server(() => {

@@ -1,16 +1,11 @@
 import tasks
 import server/scenarios { day, move_clock }
-import ./main
 import ./scenes {
-  add_lab, add_labs, check_lot, close_round, coordinator_settings, excuse, five_in_a_round, ids,
-  log_in, open_round, pass_lots, refusal, report, report_all, sample_codes, TestLab,
+  add_lab, add_labs, check_lot, close_round, excuse, five_in_a_round, ids, log_in, open_round,
+  pass_lots, refusal, report, report_all, sample_codes, TestLab, with_server,
 }
 
 with scenarios
-
-fn with_server(scene: fn()) {
-  scenarios.run(main.main, settings: coordinator_settings, scene)
-}
 
 // Both lots' medians are in the middle: 90 and 70.
 const agreeing: [(Int?, Int?)] = [(88, 71), (89, 68), (90, 70), (91, 72), (92, 69)]

@@ -1,16 +1,11 @@
 import server/scenarios
-import ./main
 import ./scenes {
-  add_labs, check_lot, close_round, coordinator_settings, five_in_a_round, ids, log_in, new_round,
-  open_round, refusal,
+  add_labs, check_lot, close_round, five_in_a_round, ids, log_in, new_round, open_round, refusal,
+  with_server,
 }
 import ./state { Lab }
 
 with scenarios
-
-fn with_server(scene: fn()) {
-  scenarios.run(main.main, settings: coordinator_settings, scene)
-}
 
 test "a laboratory sees only the rounds that it's in, and not their lots" {
   with_server(() => {

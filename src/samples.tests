@@ -1,18 +1,13 @@
 import tasks
 import server/scenarios { anonymous, checkpoint, day, move_clock, TestClient, wait }
 import server/two_worlds
-import ./main
 import ./pair { Pair }
 import ./scenes {
-  add_labs, check_lot, close_round, coordinator_settings, five_in_a_round, ids, log_in, new_round,
-  refusal, report, sample_codes, send_action, TestLab,
+  add_labs, check_lot, close_round, five_in_a_round, ids, log_in, new_round, refusal, report,
+  sample_codes, send_action, with_server,
 }
 
 with scenarios
-
-fn with_server(scene: fn()) {
-  scenarios.run(main.main, settings: coordinator_settings, scene)
-}
 
 test "a laboratory can correct its report until the deadline" {
   with_server(() => {

@@ -3,11 +3,12 @@
 import json
 import time
 import server/scenarios { TestClient, anonymous, as_user, day, Reply }
+import ./main
 
-pub const coordinator_settings: List<Text> = [
-  "COORDINATOR_NAME=coordinator",
-  "COORDINATOR_PASSWORD=coordinator password",
-]
+pub fn with_server(scene: fn()) {
+  settings = ["COORDINATOR_NAME=coordinator", "COORDINATOR_PASSWORD=coordinator password"]
+  scenarios.run(main.main, settings: settings, scene)
+}
 
 pub fn log_in(name: Str) -> TestClient {
   login = json.object().put("name", name).put("password", "{name} password").finish()

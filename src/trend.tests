@@ -1,17 +1,12 @@
 import json
 import random
 import server/scenarios { day, move_clock }
-import ./main
 import ./model { Scored }
-import ./scenes { coordinator_settings, excuse, fail_late, ids, new_round, pass_lots }
+import ./scenes { excuse, fail_late, ids, new_round, pass_lots, with_server }
 import ./trays { Tray }
 import ./trend_scenes { Ring }
 
 with scenarios
-
-fn with_server(scene: fn()) {
-  scenarios.run(main.main, settings: coordinator_settings, scene)
-}
 
 test "three rounds that are each on target show a small, steady bias" {
   with_server(() => {
