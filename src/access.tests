@@ -1,10 +1,10 @@
 // Each scene is played twice, with only a secret changed, and fails if a laboratory is sent
 // anything different by any route.
-import server/scenarios { checkpoint, Reply, TestClient, wait }
+import server/scenarios { checkpoint, day, Reply, TestClient, wait }
 import server/two_worlds
 import ./scenes {
-  add_labs, check_lot, close_round, decide_action, excuse, five_in_a_round, ids, log_in, new_round,
-  open_round, pass_lots, report, sample_codes, send_action, TestLab, with_server,
+  add_labs, check_lot, close_round, decide_action, excuse, five_in_a_round, from_now, ids, log_in,
+  new_round, open_round, pass_lots, report, sample_codes, send_action, TestLab, with_server,
 }
 import ./trend_scenes { Ring }
 
@@ -27,15 +27,14 @@ test "until closing, a laboratory can't tell what the lots are called" {
   two_worlds.run(with_server, worlds => {
     coordinator = log_in("coordinator")
     labs = add_labs(coordinator, 5)
-    request = new_round("Spring", ids(labs))
+    due = from_now(day * 14)
+    request = new_round("Spring", ids(labs), due)
+    renamed = new_round("Spring", ids(labs), due, lot_a: "Alfalfa 7", lot_b: "Rye")
     opened = worlds.secretly_either(
       owner: coordinator,
       outsiders: [labs[0].client],
       () => coordinator.post("/rounds", request),
-      () => coordinator.post(
-        "/rounds",
-        request.replace("Spring wheat", "Alfalfa 7").replace("Spring barley", "Rye"),
-      ),
+      () => coordinator.post("/rounds", renamed),
     )
 
     try_writes(labs[0], "/rounds/" + opened.text_at("id"))

@@ -3,7 +3,7 @@ import random { Rng }
 import server/scenarios { day, move_clock, TestClient }
 import ./model { Counts, ModelRound, Part, Published, Scored }
 import ./scenes {
-  add_labs, check_lot, close_round, excuse, fail_late, ids, log_in, new_round, open_round,
+  add_labs, check_lot, close_round, excuse, fail_late, ids, log_in, new_round, open_as, open_round,
   pass_lots, report_all, TestLab, with_server,
 }
 
@@ -77,9 +77,8 @@ fn play(edit rng: Rng, coordinator: TestClient, labs: [TestLab], title: Str) -> 
   var members = List.filled_by(labs.size, at => at)
   rng.shuffle(edit members)
   members.truncate(5 + rng.below(labs.size - 4))
-  request = new_round(title, members.map(member => copy labs[member].id))
-    .replace(`"trays":1,"seeds_per_tray":100`, `"trays":3,"seeds_per_tray":50`)
-  path = "/rounds/" + coordinator.post("/rounds", request).text_at("id")
+  request = new_round(title, members.map(member => copy labs[member].id), sowing: (3, 50))
+  path = open_as(coordinator, request)
 
   members.sort()  // The entries are listed by name.
   parts = List.filled_by(

@@ -4,8 +4,8 @@ import time
 import server/scenarios { anonymous, day, kill, move_clock, Reply, start }
 import ./model { Terms }
 import ./scenes {
-  check_lot, close_round, decide_action, excuse, ids, new_round_due, pass_lots, refusal, report,
-  sample_codes, send_action, with_server,
+  check_lot, close_round, decide_action, excuse, from_now, ids, new_round, open_as, pass_lots,
+  refusal, report, sample_codes, send_action, with_server,
 }
 import ./trays { InTray, Tray }
 import ./trend_scenes { Ring }
@@ -19,14 +19,9 @@ fn trays_of(count: TrayCount, size: TraySize) -> Sowing {
 }
 
 // Opens "Sprnig", which is due in a week and whose lots have passed, and returns its path.
-fn Ring.open_sprnig(edit self, has_sowing: Bool = true) -> Text {
-  var request = json.object()
-    .put("title", "Sprnig")
-    .put("due", Clock.now() + week)
-    .object("lots", json.object().put("a", "wheat").put("b", "barley"))
-    .put("labs", ids(@labs))
-  if has_sowing { request = request.put("sowing", trays_of(1, 100)) }
-  round = "/rounds/" + @coordinator.post("/rounds", request.finish()).text_at("id")
+fn Ring.open_sprnig(edit self, sowing: (Int, Int)? = (1, 100)) -> Text {
+  request = new_round("Sprnig", ids(@labs), from_now(week), sowing, lot_a: "wheat", lot_b: "barley")
+  round = open_as(@coordinator, request)
   @rounds.push(round)
   pass_lots(@coordinator, round)
   round
@@ -165,15 +160,14 @@ test "no deadline is set more than 366 days ahead, at opening or in a correction
   with_server(() => {
     ring = Ring()
     coordinator = ring.coordinator
-    too_far: List<Text> = [time.format(Clock.now() + day * 366 + 1m), "9999-12-31T23:59:59-05:00"]
+    too_far: List<Text> = [from_now(day * 366 + 1m), "9999-12-31T23:59:59-05:00"]
     for due in too_far {
-      refused = coordinator.post("/rounds", new_round_due("Spring", ids(ring.labs), due))
+      refused = coordinator.post("/rounds", new_round("Spring", ids(ring.labs), due))
       expect refusal(refused) == "400 bad_deadline"
         and refused.text_at("message").contains("366 days")
     }
 
-    request = new_round_due("Spring", ids(ring.labs), time.format(Clock.now() + week))
-    round = "/rounds/" + coordinator.post("/rounds", request).text_at("id")
+    round = open_as(coordinator, new_round("Spring", ids(ring.labs), from_now(week)))
     was = coordinator.get(round).body
     for due in too_far {
       refused =
@@ -190,7 +184,7 @@ test "no deadline is set more than 366 days ahead, at opening or in a correction
 test "reports and results go by the corrected sowing" {
   with_server(() => {
     var ring = Ring()
-    round = ring.open_sprnig(has_sowing: false)
+    round = ring.open_sprnig(sowing: none)
     expect ring.coordinator.patch(round, `{"sowing":{"trays":2,"seeds_per_tray":50}}`).status()
       == 200
     kill()

@@ -1,10 +1,9 @@
-import json
 import random
 import tasks
 import server/scenarios { day, kill, move_clock, Reply, start, TestClient }
 import ./scenes {
   add_lab, add_labs, check_lot, close_round, five_in_a_round, ids, join, log_in, open_round,
-  pass_lots, refusal, report, report_all, sample_codes, TestLab, with_server,
+  pass_lots, refusal, register_lab, report, report_all, sample_codes, TestLab, with_server,
 }
 
 with scenarios
@@ -101,7 +100,7 @@ test "a laboratory that lost its password is invited again, unless that would un
     path = "/labs/{labs[0].id}"
     round = played(coordinator, labs, "Spring", 70, 50)
     expect refusal(coordinator.post("{path}/invitation", "")) == "409 has_sealed_report"
-    expect refusal(coordinator.post("/labs", `{"name":"lab0"}`)) == "409 taken"
+    expect refusal(register_lab(coordinator, "lab0")) == "409 taken"
 
     _ = close_round(coordinator, round)
     _ = open_round(coordinator, "Autumn", ids(labs))
@@ -110,10 +109,6 @@ test "a laboratory that lost its password is invited again, unless that would un
     expect join(invitation, "lab0 password") == 204
     expect log_in("lab0").get(path).text_at("standing.status") == "warned"
   })
-}
-
-fn register_name(coordinator: TestClient, name: Str) -> Reply {
-  coordinator.post("/labs", json.object().put("name", name).finish())
 }
 
 test "a laboratory that's been invited again keeps its name, its invitation and its history" {
@@ -132,7 +127,7 @@ test "a laboratory that's been invited again keeps its name, its invitation and 
     }
 
     for name in ["Central", "CENTRAL"] {
-      expect refusal(register_name(coordinator, name)) == "409 taken"
+      expect refusal(register_lab(coordinator, name)) == "409 taken"
     }
 
     expect join(invitation, "Central password") == 204
@@ -143,8 +138,8 @@ test "a laboratory that's been invited again keeps its name, its invitation and 
 test "a laboratory that has never joined keeps its name and its invitation" {
   with_server(() => {
     coordinator = log_in("coordinator")
-    first = register_name(coordinator, "Delta")
-    expect refusal(register_name(coordinator, "Delta")) == "409 taken"
+    first = register_lab(coordinator, "Delta")
+    expect refusal(register_lab(coordinator, "Delta")) == "409 taken"
     expect join(first.text_at("invitation"), "Delta password") == 204
   })
 }
@@ -175,7 +170,7 @@ test "whatever has happened before, registering adds a new laboratory or changes
       at = rng.below(spellings.size)
       name = spellings[at][rng.below(spellings[at].size)]
       lab = known.get(at) else {
-        added = Invited(register_name(coordinator, name))
+        added = Invited(register_lab(coordinator, name))
         expect known.all((_, other) => other.id != added.id)
         known[at] = added
         continue
@@ -193,7 +188,7 @@ test "whatever has happened before, registering adds a new laboratory or changes
         }
         else => {
           before = coordinator.get("/labs").body
-          expect refusal(register_name(coordinator, name)) == "409 taken"
+          expect refusal(register_lab(coordinator, name)) == "409 taken"
           expect coordinator.get("/labs").body == before
         }
       }
@@ -210,7 +205,7 @@ test "of two registrations of one name that arrive together, one is refused" {
     coordinator = log_in("coordinator")
     replies = simulate(
       only: [],
-      () => tasks.map_index(2, at => register_name(coordinator, spellings[0][at])),
+      () => tasks.map_index(2, at => register_lab(coordinator, spellings[0][at])),
     )
 
     expect replies.map(reply => reply.status()).sorted() == [201, 409]
@@ -252,7 +247,7 @@ test "an invitation that was replaced can't be used to reach a sealed report" {
     (coordinator, labs, round) = five_in_a_round()
     again = "/labs/{labs[0].id}/invitation"
     kept = coordinator.post(again, "").text_at("invitation")
-    expect refusal(register_name(coordinator, "lab0")) == "409 taken"
+    expect refusal(register_lab(coordinator, "lab0")) == "409 taken"
     handed_over = coordinator.post(again, "")
 
     expect join(handed_over.text_at("invitation"), "lab0 password") == 204

@@ -5,7 +5,7 @@ import server/request_search
 import server/scenarios { anonymous, day, kill, start, wait }
 import ./scenes {
   add_lab, check_lot, close_round, decide_action, ids, join, log_in, open_round, pass_lots, refusal,
-  report, report_all, sample_codes, send_action, with_server,
+  register_lab, report, report_all, sample_codes, send_action, with_server,
 }
 
 with scenarios
@@ -14,22 +14,22 @@ test "only the coordinator registers a laboratory, and a name is used once" {
   with_server(() => {
     coordinator = log_in("coordinator")
     north = add_lab(coordinator, "north")
-    expect north.client.post("/labs", `{"name":"south"}`).status() == 403
-    expect anonymous().post("/labs", `{"name":"south"}`).status() == 401
-    expect coordinator.post("/labs", `{"name":"North"}`).status() == 409
-    expect coordinator.post("/labs", `{"name":"coordinator"}`).status() == 409
-    expect coordinator.post("/labs", `{"name":""}`).status() == 400
+    expect register_lab(north.client, "south").status() == 403
+    expect register_lab(anonymous(), "south").status() == 401
+    expect register_lab(coordinator, "North").status() == 409
+    expect register_lab(coordinator, "coordinator").status() == 409
+    expect register_lab(coordinator, "").status() == 400
   })
 }
 
 test "an invitation works once, and one that has expired can be replaced" {
   with_server(() => {
     coordinator = log_in("coordinator")
-    first = coordinator.post("/labs", `{"name":"North Seed Lab"}`)
+    first = register_lab(coordinator, "North Seed Lab")
     wait(day * 8)
     expect join(first.text_at("invitation"), "north password") == 403
 
-    expect refusal(coordinator.post("/labs", `{"name":"North Seed Lab"}`)) == "409 taken"
+    expect refusal(register_lab(coordinator, "North Seed Lab")) == "409 taken"
     second = coordinator.post("/labs/{first.text_at("id")}/invitation", "")
     expect second.status() == 201 and second.text_at("id") == first.text_at("id")
     expect join(second.text_at("invitation"), "north password") == 204

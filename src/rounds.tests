@@ -1,7 +1,7 @@
-import server/scenarios
+import server/scenarios { day }
 import ./scenes {
-  add_labs, check_lot, close_round, five_in_a_round, ids, log_in, new_round, open_round, refusal,
-  with_server,
+  add_labs, check_lot, close_round, five_in_a_round, from_now, ids, log_in, new_round, open_as,
+  open_round, refusal, with_server,
 }
 import ./state { Lab }
 
@@ -36,11 +36,10 @@ test "a round needs five different, registered laboratories and a deadline to co
         == "400 bad_labs"
     }
 
-    request = new_round("Spring", labs)
-    expect refusal(coordinator.post("/rounds", request.replace("2027-", "2026-")))
+    expect refusal(coordinator.post("/rounds", new_round("Spring", labs, due: from_now(-day))))
       == "400 bad_deadline"
-    expect coordinator.post("/rounds", request.replace(`"trays":1`, `"trays":0`)).status() == 400
-    expect coordinator.post("/rounds", request.replace("Spring wheat", " ")).status() == 400
+    expect coordinator.post("/rounds", new_round("Spring", labs, sowing: (0, 100))).status() == 400
+    expect coordinator.post("/rounds", new_round("Spring", labs, lot_a: " ")).status() == 400
     expect coordinator.get("/rounds").int_at("items.size") == 0
   })
 }
@@ -51,7 +50,7 @@ test "a lot is issued only once, however its name is typed" {
     labs = ids(add_labs(coordinator, 5))
     _ = open_round(coordinator, "Spring", labs)
     for used in ["SPRING Wheat ", "autumn wheat"] {
-      request = new_round("Autumn", labs).replace("Autumn barley", used)
+      request = new_round("Autumn", labs, lot_b: used)
       expect refusal(coordinator.post("/rounds", request)) == "409 lot_used"
     }
   })
@@ -74,20 +73,16 @@ test "a laboratory is shown the deadline and the sowing as they were set, and th
   with_server(() => {
     coordinator = log_in("coordinator")
     labs = add_labs(coordinator, 5)
-    request = json.object()
-      .put("title", "Spring")
-      .put("due", "2028-01-01T17:30:00+05:30")
-      .object("lots", json.object().put("a", "wheat").put("b", "barley"))
-      .put("labs", ids(labs))
-      .finish()
-    round = "/rounds/" + coordinator.post("/rounds", request).text_at("id")
+    request = new_round("Spring", ids(labs), due: "2028-01-01T17:30:00+05:30", sowing: none)
+    round = open_as(coordinator, request)
     seen = labs[0].client.get(round)
     expect seen.text_at("due") == "2028-01-01T12:00:00.000Z"
     expect seen.json_at("sowing") == `{"trays":4,"seeds_per_tray":100}`
 
     for lot in ["a", "b"] { _ = check_lot(coordinator, round, lot, false) }
     expect close_round(coordinator, round).status() == 204
-    expect labs[0].client.get(round).json_at("lots.b") == `{"name":"barley","uniformity":"failed"}`
+    expect labs[0].client.get(round).json_at("lots.b")
+      == `{"name":"Spring barley","uniformity":"failed"}`
   })
 }
 

@@ -3,8 +3,8 @@ import server/scenarios { anonymous, checkpoint, day, move_clock, TestClient, wa
 import server/two_worlds
 import ./pair { Pair }
 import ./scenes {
-  add_labs, check_lot, close_round, five_in_a_round, ids, log_in, new_round, refusal, report,
-  sample_codes, send_action, with_server,
+  add_labs, check_lot, close_round, five_in_a_round, ids, log_in, new_round, open_as, refusal,
+  report, sample_codes, send_action, with_server,
 }
 
 with scenarios
@@ -62,9 +62,7 @@ test "the log has neither a report's counts nor its sample's code" {
   with_server(() => {
     coordinator = log_in("coordinator")
     labs = add_labs(coordinator, 5)
-    request = new_round("Spring", ids(labs))
-      .replace(`"trays":1,"seeds_per_tray":100`, `"trays":40,"seeds_per_tray":1000`)
-    round = "/rounds/" + coordinator.post("/rounds", request).text_at("id")
+    round = open_as(coordinator, new_round("Spring", ids(labs), sowing: (40, 1_000)))
     code = sample_codes(labs[0].client, round)[0]
     tray = Tray { normal: 613, abnormal: 119, ungerminated: 268 }
     log = logged_for(labs[0].client, "{round}/samples/{code}", tray)

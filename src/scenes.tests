@@ -22,15 +22,15 @@ pub fn join(invitation: Str, password: Str) -> Int {
 
 pub data TestLab { id: Text, client: TestClient }
 
-pub fn add_lab(coordinator: TestClient, name: Str) -> TestLab {
-  registered = coordinator.post("/labs", json.object().put("name", name).finish())
-  expect join(registered.text_at("invitation"), "{name} password") == 204
-  TestLab { id: registered.text_at("id"), client: log_in(name) }
+pub fn register_lab(coordinator: TestClient, name: Str) -> Reply {
+  coordinator.post("/labs", json.object().put("name", name).finish())
 }
 
-// Returns the id of a new laboratory that hasn't accepted its invitation.
-pub fn register(coordinator: TestClient, name: Str) -> Text {
-  coordinator.post("/labs", json.object().put("name", name).finish()).text_at("id")
+// Registers a laboratory, which joins and logs in.
+pub fn add_lab(coordinator: TestClient, name: Str) -> TestLab {
+  registered = register_lab(coordinator, name)
+  expect join(registered.text_at("invitation"), "{name} password") == 204
+  TestLab { id: registered.text_at("id"), client: log_in(name) }
 }
 
 pub fn add_labs(coordinator: TestClient, count: Size) -> List<TestLab> {
@@ -39,24 +39,41 @@ pub fn add_labs(coordinator: TestClient, count: Size) -> List<TestLab> {
 
 pub fn ids(labs: [TestLab]) -> List<Text> { labs.map(lab => copy lab.id) }
 
-// A request for a round whose samples are one tray of 100 seeds, and that's due in two weeks.
-pub fn new_round(title: Str, labs: [Text]) -> Text {
-  new_round_due(title, labs, time.format(Clock.now() + day * 14))
-}
-
-pub fn new_round_due(title: Str, labs: [Text], due: Str) -> Text {
-  json.object()
+// The request that opens a round. By default it's due in two weeks, and its lots are named for its
+// title. `sowing` is the trays and the seeds in each, and is left out of the request if it's none.
+pub fn new_round(
+  title: Str,
+  labs: [Text],
+  due: Str? = none,
+  sowing: (Int, Int)? = (1, 100),
+  lot_a: Str? = none,
+  lot_b: Str? = none,
+) -> Text {
+  lots = json.object().put("a", lot_a else "{title} wheat").put("b", lot_b else "{title} barley")
+  var request = json.object()
     .put("title", title)
-    .put("due", due)
-    .object("sowing", json.object().put("trays", 1).put("seeds_per_tray", 100))
-    .object("lots", json.object().put("a", "{title} wheat").put("b", "{title} barley"))
+    .put("due", due else from_now(day * 14))
+    .object("lots", lots)
     .put("labs", labs)
-    .finish()
+  if sowing is some((trays, seeds)) {
+    request =
+      request.object("sowing", json.object().put("trays", trays).put("seeds_per_tray", seeds))
+  }
+
+  request.finish()
 }
 
-// Returns the round's path.
+// A time as it's written in a request.
+pub fn from_now(ahead: Duration) -> Text { time.format(Clock.now() + ahead) }
+
+// Takes a request from `new_round`, and returns the round's path.
+pub fn open_as(coordinator: TestClient, request: Str) -> Text {
+  "/rounds/" + coordinator.post("/rounds", request).text_at("id")
+}
+
+// Opens a round with `new_round`'s defaults, and returns its path.
 pub fn open_round(coordinator: TestClient, title: Str, labs: [Text]) -> Text {
-  "/rounds/" + coordinator.post("/rounds", new_round(title, labs)).text_at("id")
+  open_as(coordinator, new_round(title, labs))
 }
 
 // A refusal's status and code, as in "409 lot_used".

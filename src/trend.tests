@@ -2,7 +2,7 @@ import json
 import random
 import server/scenarios { day, move_clock }
 import ./model { Scored }
-import ./scenes { excuse, fail_late, ids, new_round, pass_lots, with_server }
+import ./scenes { excuse, fail_late, ids, new_round, open_as, pass_lots, with_server }
 import ./trays { Tray }
 import ./trend_scenes { Ring }
 
@@ -127,9 +127,8 @@ test "a round that late failures leave with no score gives its place to an older
 
 // Plays a round of three trays of 100, in which the other four count 150 on each lot.
 fn play_three_trays(edit ring: Ring, on_a: Int, on_b: Int) {
-  request =
-    new_round("Round {ring.rounds.size + 1}", ids(ring.labs)).replace(`"trays":1`, `"trays":3`)
-  round = "/rounds/" + ring.coordinator.post("/rounds", request).text_at("id")
+  request = new_round("Round {ring.rounds.size + 1}", ids(ring.labs), sowing: (3, 100))
+  round = open_as(ring.coordinator, request)
   ring.rounds.push(round)
   entries = ring.coordinator.get("{round}/entries")
   for at, lab in ring.labs {
