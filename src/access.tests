@@ -2,11 +2,11 @@
 // anything different by any route.
 import server/scenarios { checkpoint, day, Reply, TestClient, wait }
 import server/two_worlds
+import ./ring { Ring }
 import ./scenes {
   add_labs, check_lot, close_round, decide_action, excuse, five_in_a_round, from_now, ids, log_in,
   new_round, open_round, pass_lots, report, sample_codes, send_action, TestLab, with_server,
 }
-import ./trend_scenes { Ring }
 
 with scenarios
 

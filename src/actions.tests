@@ -4,8 +4,8 @@ import tasks
 import time
 import server/scenarios { day, kill, move_clock, Reply, start }
 import ./model { Counts, ModelRound, Part }
+import ./ring { Ring }
 import ./scenes { decide_action, excuse, fail_late, refusal, send_action, standing_at, with_server }
-import ./trend_scenes { Ring }
 
 with scenarios
 

@@ -3,12 +3,12 @@ import tasks
 import time
 import server/scenarios { anonymous, day, kill, move_clock, Reply, start }
 import ./model { Terms }
+import ./pair { Side }
+import ./ring { Ring }
 import ./scenes {
   check_lot, close_round, decide_action, excuse, from_now, ids, new_round, open_as, pass_lots,
   refusal, report, sample_codes, send_action, with_server,
 }
-import ./trays { InTray, Tray }
-import ./trend_scenes { Ring }
 
 with scenarios
 
@@ -48,13 +48,6 @@ fn Ring.due(self, round: Str) -> Moment {
 fn Ring.report_one(self, round: Str) -> Reply {
   central = @central().client
   report(central, round, sample_codes(central, round)[0], 50)
-}
-
-// Reports a tray of `size` seeds for each count of normal seedlings.
-fn Ring.report_trays(self, round: Str, lab: Int, lot: Str, size: Int, counts: [InTray]) -> Reply {
-  code = @coordinator.get("{round}/entries").text_at("entries.{lab}.samples.{lot}.code")
-  sown = counts.map(normal => Tray { normal, abnormal: 0, ungerminated: size - normal })
-  @labs[lab].client.put("{round}/samples/{code}", json.object().put("trays", sown).finish())
 }
 
 // Central's two scores in the round that closed last.
@@ -190,15 +183,15 @@ test "reports and results go by the corrected sowing" {
     kill()
     start([])
 
-    expect refusal(ring.report_trays(round, 4, "a", 100, [50; 4])) == "400 bad_counts"
-    for lot in ["a", "b"] {
+    expect refusal(ring.report_trays(round, 4, :a, 100, [50; 4])) == "400 bad_counts"
+    for lot in Side.all {
       for lab in 0..4 {
         expect ring.report_trays(round, lab, lot, 50, [25, 25]).status() == 200
       }
     }
 
-    expect ring.report_trays(round, 4, "a", 50, [28, 28]).status() == 200
-    expect ring.report_trays(round, 4, "b", 50, [28, 29]).status() == 200
+    expect ring.report_trays(round, 4, :a, 50, [28, 28]).status() == 200
+    expect ring.report_trays(round, 4, :b, 50, [28, 29]).status() == 200
     ring.close(round)
     results = ring.central().client.get("{round}/results")
     expect results.int_at("seeds_sown") == 100
@@ -404,8 +397,8 @@ test "corrections agree with the plain model, as time passes, reports come in an
 
       is_due = Clock.now() >= terms.due
       if rng.below(8) == 0 {
-        counts = List.filled(terms.sowing.0, InTray(25))
-        filed = ring.report_trays(round, 4, "a", terms.sowing.1, counts).status()
+        counts = List.filled(terms.sowing.0, 25)
+        filed = ring.report_trays(round, 4, :a, terms.sowing.1, counts).status()
         expect filed == if is_due { 409 } else { 200 }
         has_report = has_report or not is_due
       } else if step >= 20 and is_due and not is_closed {

@@ -1,44 +1,34 @@
 import random
 import tasks
 import server/scenarios { day, kill, move_clock, Reply, start, TestClient }
+import ./ring { Ring }
 import ./scenes {
-  add_lab, add_labs, check_lot, close_round, five_in_a_round, ids, join, log_in, open_round,
-  pass_lots, refusal, register_lab, report, report_all, sample_codes, TestLab, with_server,
+  check_lot, close_round, five_in_a_round, ids, join, log_in, open_round, pass_lots, refusal,
+  register_lab, report, report_all, sample_codes, TestLab, with_server,
 }
 
 with scenarios
-
-// Returns a round that's ready to close. The first laboratory finds `a` and `b`, and the other four
-// find about 90 and 70.
-fn played(coordinator: TestClient, labs: [TestLab], title: Str, a: Int, b: Int) -> Text {
-  round = open_round(coordinator, title, ids(labs))
-  report_all(coordinator, round, labs, [(a, b), (89, 68), (90, 70), (91, 72), (90, 70)])
-  pass_lots(coordinator, round)
-  round
-}
 
 fn status(lab: TestLab) -> Text { lab.client.get("/labs/{lab.id}").text_at("standing.status") }
 
 test "two poor rounds lead to probation, and two passes out of it" {
   with_server(() => {
-    coordinator = log_in("coordinator")
-    labs = add_labs(coordinator, 5)
-    expect status(labs[0]) == "clear"
+    var ring = Ring()
+    expect status(ring.central()) == "clear"
     story = [
-      (70, 50, "warned"),
-      (90, 70, "warned"),
-      (70, 90, "probation"),
-      (90, 70, "probation"),
-      (90, 70, "clear"),
+      (10, 10, "warned"),
+      (50, 50, "warned"),
+      (10, 90, "probation"),
+      (50, 50, "probation"),
+      (50, 50, "clear"),
     ]
-    for number, (a, b, expected) in story {
-      expect close_round(coordinator, played(coordinator, labs, "Round {number}", a, b)).status()
-        == 204
-      expect status(labs[0]) == expected and status(labs[1]) == "clear"
+    for (a, b, expected) in story {
+      ring.play([(a, b)])
+      expect status(ring.central()) == expected and status(ring.labs[0]) == "clear"
     }
 
-    past = labs[0].client.get("/labs/{labs[0].id}/history")
-    expect past.int_at("items.size") == 5 and past.text_at("items.0.title") == "Round 4"
+    past = ring.history()
+    expect past.int_at("items.size") == 5 and past.text_at("items.0.title") == "Round 5"
     expect past.text_at("items.4.outcome.diagnosis.pattern") == "reads_low"
     expect past.text_at("items.2.outcome.diagnosis.pattern") == "erratic"
     expect past.json_at("items.2.standing") == `{"status":"probation","rounds_to_clear":2}`
@@ -47,37 +37,36 @@ test "two poor rounds lead to probation, and two passes out of it" {
 
 test "a wild count on a failed lot doesn't turn a warning into probation" {
   with_server(() => {
-    coordinator = log_in("coordinator")
-    labs = add_labs(coordinator, 5)
-    _ = close_round(coordinator, played(coordinator, labs, "Spring", 70, 50))
-    round = played(coordinator, labs, "Autumn", 10, 70)
-    _ = check_lot(coordinator, round, "a", false)
-    expect close_round(coordinator, round).status() == 204
-    expect status(labs[0]) == "warned"
+    var ring = Ring()
+    ring.play([(10, 10)])
+    round = ring.prepare(10, 50)
+    _ = check_lot(ring.coordinator, round, "a", false)
+    ring.close(round)
+    expect status(ring.central()) == "warned"
   })
 }
 
 test "a laboratory's standing and history are only for itself and the coordinator" {
   with_server(() => {
-    coordinator = log_in("coordinator")
-    labs = add_labs(coordinator, 5)
-    _ = close_round(coordinator, played(coordinator, labs, "Spring", 70, 50))
-    for path in ["/labs/{labs[0].id}", "/labs/{labs[0].id}/history"] {
-      expect coordinator.get(path).contains("warned")
-      expect labs[1].client.get(path).status() == 404
+    var ring = Ring()
+    ring.play([(10, 10)])
+    (central, other) = (ring.central(), ring.labs[0])
+    for path in ["/labs/{central.id}", "/labs/{central.id}/history"] {
+      expect ring.coordinator.get(path).contains("warned")
+      expect other.client.get(path).status() == 404
     }
 
-    expect coordinator.get("/labs").int_at("items.size") == 5
-    expect labs[1].client.get("/labs").status() == 403
+    expect ring.coordinator.get("/labs").int_at("items.size") == 5
+    expect other.client.get("/labs").status() == 403
   })
 }
 
 test "whatever fails, two rounds that close together each count exactly once" {
   set_time_limit(5m)
   with_server(() => {
-    coordinator = log_in("coordinator")
-    labs = add_labs(coordinator, 5)
-    rounds = ["Spring", "Autumn"].map(title => played(coordinator, labs, title, 70, 50))
+    var ring = Ring()
+    coordinator = ring.coordinator
+    rounds = [ring.prepare(10, 10), ring.prepare(10, 10)]
     replies = simulate(() => tasks.map_index(3, at => close_round(coordinator, rounds[at % 2])))
     for at, reply in replies {
       if reply.end is :status(204) {
@@ -86,8 +75,8 @@ test "whatever fails, two rounds that close together each count exactly once" {
     }
 
     for round in rounds { _ = close_round(coordinator, round) }
-    expect status(labs[0]) == "probation"
-    for lab in labs {
+    expect status(ring.central()) == "probation"
+    for lab in ring.labs {
       expect lab.client.get("/labs/{lab.id}/history").int_at("items.size") == 2
     }
   })
@@ -95,31 +84,26 @@ test "whatever fails, two rounds that close together each count exactly once" {
 
 test "a laboratory that lost its password is invited again, unless that would unseal a report" {
   with_server(() => {
-    coordinator = log_in("coordinator")
-    labs = add_labs(coordinator, 5)
-    path = "/labs/{labs[0].id}"
-    round = played(coordinator, labs, "Spring", 70, 50)
+    var ring = Ring()
+    (coordinator, path) = (ring.coordinator, "/labs/{ring.central().id}")
+    round = ring.prepare(10, 10)
     expect refusal(coordinator.post("{path}/invitation", "")) == "409 has_sealed_report"
-    expect refusal(register_lab(coordinator, "lab0")) == "409 taken"
+    expect refusal(register_lab(coordinator, "Central")) == "409 taken"
 
-    _ = close_round(coordinator, round)
-    _ = open_round(coordinator, "Autumn", ids(labs))
+    ring.close(round)
+    _ = ring.open()
     invitation = coordinator.post("{path}/invitation", "").text_at("invitation")
-    expect labs[0].client.get(path).status() == 401
-    expect join(invitation, "lab0 password") == 204
-    expect log_in("lab0").get(path).text_at("standing.status") == "warned"
+    expect ring.show().status() == 401
+    expect join(invitation, "Central password") == 204
+    expect log_in("Central").get(path).text_at("standing.status") == "warned"
   })
 }
 
 test "a laboratory that's been invited again keeps its name, its invitation and its history" {
   with_server(() => {
-    coordinator = log_in("coordinator")
-    labs = [add_lab(coordinator, "Central")] + add_labs(coordinator, 4)
-    round = open_round(coordinator, "Spring", ids(labs))
-    report_all(coordinator, round, labs, [(56, 57), (50, 50), (50, 50), (50, 50), (50, 50)])
-    pass_lots(coordinator, round)
-    expect close_round(coordinator, round).status() == 204
-    path = "/labs/{labs[0].id}"
+    var ring = Ring()
+    ring.play([(56, 57)])
+    (coordinator, path) = (ring.coordinator, "/labs/{ring.central().id}")
     invitation = coordinator.post("{path}/invitation", "").text_at("invitation")
     if each(false, true) {
       kill()
@@ -131,7 +115,7 @@ test "a laboratory that's been invited again keeps its name, its invitation and 
     }
 
     expect join(invitation, "Central password") == 204
-    expect log_in("Central").get("{path}/history").text_at("items.0.title") == "Spring"
+    expect log_in("Central").get("{path}/history").text_at("items.0.title") == "Round 1"
   })
 }
 
@@ -292,10 +276,10 @@ fn all_pages(client: TestClient, path: Str, limit: Int, field: Str) -> List<Text
 
 test "each paged list gives every item once, in order" {
   with_server(() => {
-    coordinator = log_in("coordinator")
-    labs = add_labs(coordinator, 5)
-    rounds = ["First", "Second", "Third"].map(title => played(coordinator, labs, title, 90, 70))
-    for at in [1, 2, 0] { expect close_round(coordinator, rounds[at]).status() == 204 }
+    var ring = Ring()
+    (coordinator, labs) = (ring.coordinator, ring.labs)
+    rounds = ["First", "Second", "Third"].map(title => ring.prepare(50, 50, title))
+    for at in [1, 2, 0] { ring.close(rounds[at]) }
 
     for limit in 1..=5 {
       expect all_pages(coordinator, "/labs", limit, "id") == ids(labs)

@@ -1,50 +1,16 @@
 import tasks
 import time
-import server/scenarios { day, kill, Reply, move_clock, start, TestClient }
-import ./scenes {
-  add_labs, check_lot, close_round, excuse, fail_late, ids, log_in, open_round, pass_lots, refusal,
-  report_all, standing_at, standings_in, TestLab, with_server,
-}
-import ./trend_scenes
+import server/scenarios { day, kill, move_clock, start }
+import ./ring { Ring }
+import ./scenes { check_lot, close_round, excuse, fail_late, refusal, standing_at, with_server }
 
 with scenarios
 
-// A coordinator and five laboratories. The last is Central, whose counts each scene chooses.
-data Ring { coordinator: TestClient, labs: List<TestLab> }
-
-fn Ring.new() -> Ring {
-  coordinator = log_in("coordinator")
-  Ring { coordinator, labs: add_labs(coordinator, 5) }
-}
-
-fn Ring.central(self) -> TestLab { @labs[4] }
-
-fn Ring.open(self, title: Str) -> Text { open_round(@coordinator, title, ids(@labs)) }
-
-// Central finds `a` and `b`. Beside the others' counts, 74 scores -5.01 and 90 scores 0.
-fn Ring.report(self, round: Str, a: Int?, b: Int?) {
-  report_all(@coordinator, round, @labs, [(91, 91), (88, 88), (90, 90), (92, 92), (a, b)])
-  pass_lots(@coordinator, round)
-}
-
-fn Ring.close(self, round: Str) { expect close_round(@coordinator, round).status() == 204 }
-
-// Returns the path of a round that has closed with both lots passed.
-fn Ring.play(self, title: Str, a: Int, b: Int) -> Text {
-  round = @open(title)
-  @report(round, a, b)
-  @close(round)
-  round
-}
-
-fn Ring.history(self) -> Reply { @central().client.get("/labs/{@central().id}/history") }
-
-fn Ring.standings(self) -> List<Text> { standings_in(@history()) }
-
 test "a lot that fails after closing no longer counts, and the probation that it led to is lifted" {
   with_server(() => {
-    ring = Ring()
-    (first, second) = (ring.play("First", 74, 90), ring.play("Second", 74, 74))
+    var ring = Ring()
+    ring.play([(90, 50), (90, 90)])
+    (first, second) = (ring.round(1), ring.round(2))
     expect ring.standings() == ["warned 2", "probation 2"]
     central = ring.central().client
     second_results = central.get("{second}/results").body
@@ -62,7 +28,7 @@ test "a lot that fails after closing no longer counts, and the probation that it
       expect shown.text_at("lots.a.late_failure.reason") == "Pass entered by mistake"
       expect not shown.json_at("lots.a").contains("consensus")
       expect shown.json_at("lots.b")
-        == `{"name":"First barley","uniformity":"passed","consensus":{"median":90.00,"spread":3.19}}`
+        == `{"name":"Round 1 barley","uniformity":"passed","consensus":{"median":50.00,"spread":5.00}}`
     }
 
     for at in 0..5 {
@@ -73,8 +39,8 @@ test "a lot that fails after closing no longer counts, and the probation that it
     expect results.body.contains(outcome)
     expect outcome.replace(results.text_at("your_code"), "")
       == `{"code":"","grade":"satisfactory","samples":{`
-        + `"a":{"counts":{"normal":74,"abnormal":0,"ungerminated":26},"mark":"not_counted"},`
-        + `"b":{"counts":{"normal":90,"abnormal":0,"ungerminated":10},"z":0.00,"mark":"satisfactory"}}}`
+        + `"a":{"counts":{"normal":90,"abnormal":0,"ungerminated":10},"mark":"not_counted"},`
+        + `"b":{"counts":{"normal":50,"abnormal":0,"ungerminated":50},"z":0.00,"mark":"satisfactory"}}}`
 
     expect ring.standings() == ["clear 0", "warned 2"]
     expect standing_at(ring.coordinator.get("/labs"), "items.4.standing") == "warned 2"
@@ -87,9 +53,9 @@ fn Ring.last_grade(self) -> Text { @history().text_at("items.0.outcome.grade") }
 
 test "a round that was poor on one lot counts as a pass once both fail late, in either order" {
   with_server(() => {
-    ring = Ring()
-    _ = ring.play("First", 74, 74)
-    second = ring.play("Second", 74, 90)
+    var ring = Ring()
+    ring.play([(90, 90), (90, 50)])
+    second = ring.round(2)
     (one, other, grade, standing) =
       each(("a", "b", "satisfactory", "warned 1"), ("b", "a", "poor", "probation 2"))
     expect fail_late(ring.coordinator, second, one).status() == 200
@@ -101,28 +67,27 @@ test "a round that was poor on one lot counts as a pass once both fail late, in 
 
 test "failing the lot that a laboratory did well on doesn't put it back on probation" {
   with_server(() => {
-    var ring = trend_scenes.Ring()
+    var ring = Ring()
     ring.play([(90, 90), (90, 50), (50, 50), (90, 90)])
     at_closing: List<Text> = ["warned 2", "probation 2", "probation 1", "probation 2"]
     lifted: List<Text> = ["warned 2", "warned 1", "clear 0", "warned 2"]
-    expect standings_in(ring.history()) == at_closing
+    expect ring.standings() == at_closing
 
     (one, other) = each(("a", "b"), ("b", "a"))
     expect fail_late(ring.coordinator, ring.round(2), one).status() == 200
-    expect standings_in(ring.history()) == if one == "a" { lifted } else { at_closing }
+    expect ring.standings() == if one == "a" { lifted } else { at_closing }
     expect fail_late(ring.coordinator, ring.round(2), other).status() == 200
-    expect standings_in(ring.history()) == lifted
+    expect ring.standings() == lifted
     expect ring.history().text_at("items.2.outcome.grade") == "ungraded"
   })
 }
 
 test "once both lots fail late, a round is skipped unless one of its samples had passed" {
   with_server(() => {
-    var ring = trend_scenes.Ring()
+    var ring = Ring()
     ring.play([(90, 90)])
     second = ring.open()
 
-    // A count of 64 is questionable.
     has_pass = each(false, true)
     if has_pass { ring.report(second, none, 64) } else { ring.report(second, 90, 90) }
     move_clock(day * 14)
@@ -133,7 +98,7 @@ test "once both lots fail late, a round is skipped unless one of its samples had
       expect fail_late(ring.coordinator, second, lot).status() == 200
     }
 
-    expect standings_in(ring.history())
+    expect ring.standings()
       == if has_pass {
         ["warned 2", "warned 1", "clear 0", "warned 2"]
       } else {
@@ -144,20 +109,17 @@ test "once both lots fail late, a round is skipped unless one of its samples had
 
 test "a pass still counts after both of its lots fail late" {
   with_server(() => {
-    ring = Ring()
-
-    // A count of 83 is questionable.
-    rounds = [("First", 74), ("Second", each(90, 83)), ("Third", 90), ("Fourth", 74)].map(
-      ((title, count)) => ring.play(title, count, count)
-    )
+    var ring = Ring()
+    passing = each(50, 64)
+    ring.play([(90, 90), (passing, passing), (50, 50), (90, 90)])
     standings: List<Text> = ["warned 2", "warned 1", "clear 0", "warned 2"]
     expect ring.standings() == standings
 
     for lot in ["a", "b"] {
-      expect fail_late(ring.coordinator, rounds[1], lot).status() == 200
+      expect fail_late(ring.coordinator, ring.round(2), lot).status() == 200
     }
 
-    results = ring.coordinator.get("{rounds[1]}/results")
+    results = ring.coordinator.get("{ring.round(2)}/results")
     for at in 0..5 { expect results.text_at("labs.{at}.grade") == "ungraded" }
     expect ring.standings() == standings
   })
@@ -165,9 +127,9 @@ test "a pass still counts after both of its lots fail late" {
 
 test "a missing or excused sample of a lot that fails late isn't counted" {
   with_server(() => {
-    ring = Ring()
-    round = ring.open("First")
-    ring.report(round, none, 90)
+    var ring = Ring()
+    round = ring.open()
+    ring.report(round, none, 50)
     (is_excused, mark, standing) =
       each((false, "missing", "warned 2"), (true, "excused", "clear 0"))
     expect excuse(ring.coordinator, round, ring.central(), is_excused).status() == 200
@@ -184,11 +146,12 @@ test "a missing or excused sample of a lot that fails late isn't counted" {
 
 test "a round that closes after a late failure counts on from the corrected standing" {
   with_server(() => {
-    ring = Ring()
-    first = ring.play("First", 74, 90)
-    second = ring.open("Second")
+    var ring = Ring()
+    ring.play([(90, 50)])
+    first = ring.round(1)
+    second = ring.open()
     expect fail_late(ring.coordinator, first, "a").status() == 200
-    ring.report(second, 74, 74)
+    ring.report(second, 90, 90)
     ring.close(second)
     expect ring.standings() == ["clear 0", "warned 2"]
   })
@@ -196,12 +159,13 @@ test "a round that closes after a late failure counts on from the corrected stan
 
 test "a correction carries through every later round, even one that's ungraded" {
   with_server(() => {
-    ring = Ring()
-    first = ring.play("First", 74, 90)
-    abandoned = ring.open("Abandoned")
+    var ring = Ring()
+    ring.play([(90, 50)])
+    first = ring.round(1)
+    abandoned = ring.open()
     for lot in ["a", "b"] { _ = check_lot(ring.coordinator, abandoned, lot, false) }
     ring.close(abandoned)
-    for at, count in [74, 90, 74] { _ = ring.play("Round {at}", count, count) }
+    ring.play([(90, 90), (50, 50), (90, 90)])
     expect ring.standings() == ["warned 2", "warned 2", "probation 2", "probation 1", "probation 2"]
 
     expect fail_late(ring.coordinator, first, "a").status() == 200
@@ -216,9 +180,10 @@ fn Ring.everything(self) -> List<Text> {
 
 test "a failure needs a reason after closing and can't have one before, and a pass is too late" {
   with_server(() => {
-    ring = Ring()
-    (coordinator, closed, open) =
-      (ring.coordinator, ring.play("First", 74, 90), ring.open("Second"))
+    var ring = Ring()
+    ring.play([(90, 50)])
+    coordinator = ring.coordinator
+    (closed, open) = (ring.round(1), ring.open())
     if each(false, true) { expect fail_late(coordinator, closed, "a").status() == 200 }
     before = ring.everything()
 
@@ -246,8 +211,9 @@ test "a failure needs a reason after closing and can't have one before, and a pa
 
 test "a late failure shows its time in every reply, and failing the lot again changes nothing" {
   with_server(() => {
-    ring = Ring()
-    round = ring.play("First", 74, 90)
+    var ring = Ring()
+    ring.play([(90, 50)])
+    round = ring.round(1)
     central = ring.central().client
     closed_at = central.get(round).text_at("closed_at")
     move_clock(day)
@@ -269,14 +235,13 @@ test "a late failure shows its time in every reply, and failing the lot again ch
 
 test "a lot that failed before closing doesn't become a late failure" {
   with_server(() => {
-    ring = Ring()
-    round = ring.open("First")
-    ring.report(round, 74, 90)
+    var ring = Ring()
+    round = ring.prepare(90, 50)
     _ = check_lot(ring.coordinator, round, "a", false)
     ring.close(round)
     before = ring.everything()
     expect fail_late(ring.coordinator, round, "a").json_at("lots.a")
-      == `{"name":"First wheat","uniformity":"failed"}`
+      == `{"name":"Round 1 wheat","uniformity":"failed"}`
     expect ring.everything() == before
   })
 }
@@ -284,9 +249,9 @@ test "a lot that failed before closing doesn't become a late failure" {
 test "whatever fails, late failures that race with a closing each take effect whole or not at all" {
   set_time_limit(5m)
   with_server(() => {
-    ring = Ring()
-    (first, second) = (ring.play("First", 74, 90), ring.open("Second"))
-    ring.report(second, 74, 74)
+    var ring = Ring()
+    ring.play([(90, 50)])
+    (first, second) = (ring.round(1), ring.prepare(90, 90))
     reasons = ["Mixed badly", "Pass entered by mistake"]
     replies = simulate(() => tasks.map_index(3, at => if at < 2 {
       fail_late(ring.coordinator, first, "a", reasons[at])

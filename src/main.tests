@@ -71,6 +71,8 @@ fn set_up_customer(name: Str) -> Customer {
   coordinator = log_in("coordinator")
   lab = add_lab(coordinator, name)
   spare = log_in(name)
+
+  // This isn't a `Ring`, whose Central reports last. The search tests a route as its first sender.
   members = [copy lab] + List.filled_by(4, at => add_lab(coordinator, "other {name} {at}"))
   labs = ids(members)
 

@@ -7,8 +7,8 @@
 import json
 import server/scenarios { kill, set_disk_fault, start }
 import ./main
+import ./ring { Ring }
 import ./scenes { join, log_in, refusal, standings_in, TestLab }
-import ./trend_scenes { Ring }
 
 with scenarios
 

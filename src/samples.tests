@@ -1,10 +1,9 @@
 import tasks
 import server/scenarios { anonymous, checkpoint, day, move_clock, TestClient, wait }
 import server/two_worlds
-import ./pair { Pair }
 import ./scenes {
-  add_labs, check_lot, close_round, five_in_a_round, ids, log_in, new_round, open_as, refusal,
-  report, sample_codes, send_action, with_server,
+  add_labs, check_lot, close_round, five_in_a_round, ids, log_in, new_round, open_as, packet_codes,
+  refusal, report, sample_codes, send_action, with_server,
 }
 
 with scenarios
@@ -120,8 +119,7 @@ test "a laboratory is told the same about both samples until closing, and then e
   with_server(() => {
     (coordinator, labs, round) = five_in_a_round()
     lab = labs[0].client
-    packets = coordinator.get("{round}/entries")
-    codes = Pair.of(side => packets.text_at("entries.0.samples.{side.name}.code"))
+    codes = packet_codes(coordinator.get("{round}/entries"), labs[0])
     expect check_lot(coordinator, round, "a", true).status() == 200
     expect check_lot(coordinator, round, "b", false).status() == 200
     expect told_about(lab, round, codes.a) == told_about(lab, round, codes.b)

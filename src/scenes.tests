@@ -1,9 +1,10 @@
 // The steps that the scenes share. A scene runs the real server on a simulated network, disk and
 // clock.
-import json
+import json { Json }
 import time
 import server/scenarios { TestClient, anonymous, as_user, day, Reply }
 import ./main
+import ./pair { Pair }
 
 pub fn with_server(scene: fn()) {
   settings = ["COORDINATOR_NAME=coordinator", "COORDINATOR_PASSWORD=coordinator password"]
@@ -85,14 +86,28 @@ pub fn sample_codes(lab: TestClient, round: Str) -> List<Text> {
   List.filled_by(2, at => reply.text_at("samples.{at}.code"))
 }
 
-// Reports one tray of 100 seeds, of which the rest didn't germinate.
+// The codes on a laboratory's packets of lots A and B, from the coordinator's list of entries.
+pub fn packet_codes(entries: Reply, lab: TestLab) -> Pair<Text> {
+  for at in 0..entries.int_at("entries.size") {
+    if entries.text_at("entries.{at}.lab") == lab.id {
+      return Pair.of(side => entries.text_at("entries.{at}.samples.{side.name}.code"))
+    }
+  }
+
+  panic("the laboratory isn't in the round")
+}
+
+data SentTray is Json { normal: Int, abnormal: Int, ungerminated: Int }
+
+// Reports a tray of `size` seeds for each count of normal seedlings. The rest didn't germinate.
+pub fn report_trays(lab: TestClient, round: Str, code: Str, size: Int, counts: [Int]) -> Reply {
+  trays = counts.map(normal => SentTray { normal, abnormal: 0, ungerminated: size - normal })
+  lab.put("{round}/samples/{code}", json.object().put("trays", trays).finish())
+}
+
+// Reports one tray of 100 seeds.
 pub fn report(lab: TestClient, round: Str, code: Str, normal: Int) -> Reply {
-  tray = json.object()
-    .put("normal", normal)
-    .put("abnormal", 0)
-    .put("ungerminated", 100 - normal)
-    .finish()
-  lab.put("{round}/samples/{code}", `{"trays":[` + tray + "]}")
+  report_trays(lab, round, code, 100, [normal])
 }
 
 // Returns the coordinator, the laboratories and the round's path.
@@ -128,9 +143,8 @@ pub fn excuse(coordinator: TestClient, round: Str, lab: TestLab, is_excused: Boo
 pub fn report_all(coordinator: TestClient, round: Str, labs: [TestLab], counts: [(Int?, Int?)]) {
   entries = coordinator.get("{round}/entries")
   for at, (a, b) in counts {
-    expect entries.text_at("entries.{at}.lab") == labs[at].id
-    for (lot, count) in [("a", a), ("b", b)] {
-      code = entries.text_at("entries.{at}.samples.{lot}.code")
+    codes = packet_codes(entries, labs[at])
+    for (code, count) in [(codes.a, a), (codes.b, b)] {
       if count is some(normal) {
         expect report(labs[at].client, round, code, normal).status() == 200
       }

@@ -2,9 +2,8 @@ import json
 import random
 import server/scenarios { day, move_clock }
 import ./model { Scored }
-import ./scenes { excuse, fail_late, ids, new_round, open_as, pass_lots, with_server }
-import ./trays { Tray }
-import ./trend_scenes { Ring }
+import ./ring { Ring }
+import ./scenes { excuse, fail_late, pass_lots, with_server }
 
 with scenarios
 
@@ -127,20 +126,11 @@ test "a round that late failures leave with no score gives its place to an older
 
 // Plays a round of three trays of 100, in which the other four count 150 on each lot.
 fn play_three_trays(edit ring: Ring, on_a: Int, on_b: Int) {
-  request = new_round("Round {ring.rounds.size + 1}", ids(ring.labs), sowing: (3, 100))
-  round = open_as(ring.coordinator, request)
-  ring.rounds.push(round)
-  entries = ring.coordinator.get("{round}/entries")
-  for at, lab in ring.labs {
-    for (lot, count) in [("a", on_a), ("b", on_b)] {
-      trays = [50, 50, if at == 4 { count - 100 } else { 50 }].map(normal => Tray {
-        normal,
-        abnormal: 0,
-        ungerminated: 100 - normal,
-      })
-
-      path = "{round}/samples/{entries.text_at("entries.{at}.samples.{lot}.code")}"
-      expect lab.client.put(path, json.object().put("trays", trays).finish()).status() == 200
+  round = ring.open(sowing: (3, 100))
+  for lab in 0..5 {
+    for (lot, count) in [(Side.a, on_a), (Side.b, on_b)] {
+      counts = [50, 50, if lab == 4 { count - 100 } else { 50 }]
+      expect ring.report_trays(round, lab, lot, 100, counts).status() == 200
     }
   }
 
