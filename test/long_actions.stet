@@ -1,30 +1,23 @@
 // Runs a full page of the longest actions on the built server. They answer a trend over six rounds
 // of the largest samples, in which one laboratory is as far from the rest as it can be.
-import exec
 import json
-import ./run { check, put, Registered }
+import ./helpers/service { check, put }
 
 const action_count = 200
 
 fn main() {
-  var server = run.start()
-  coordinator = run.log_in("coordinator")
-  labs = List.filled_by(5, at => {
-    coordinator.post_json<Registered>("/labs", json.object().put("name", "lab{at}").finish())
-  })
-
-  clients = labs.map(lab => run.join(lab))
+  var server = service.start()
+  coordinator = service.log_in("coordinator")
+  labs = service.register_labs(coordinator, 5)
+  clients = labs.map(lab => service.join(lab))
   for number in 1..=6 {
-    round = run.open_round(coordinator, labs, number)
+    round = service.open_round(coordinator, labs, number)
     for at, client in clients {
-      run.report(client, round, if at == 0 { 990 } else { 0 })
+      service.report(client, round, if at == 0 { 990 } else { 0 })
     }
 
-    for lot in ["a", "b"] {
-      put(coordinator, "/rounds/{round}/lots/{lot}/uniformity", `{"passed":true}`)
-    }
-
-    _ = coordinator.post("/rounds/{round}/close", :empty)
+    service.check_lots(coordinator, round, true, true)
+    service.close_round(coordinator, round)
   }
 
   id = labs[0].id
@@ -39,8 +32,7 @@ fn main() {
     put(coordinator, "/labs/{id}/actions/{number}/decision", answer)
   }
 
-  _ = exec.stop(server, :kill, 0s)
-  server = run.start()
+  server = service.restart(server)
   var from = "", expected = action_count
   loop {
     page = coordinator.get("/labs/{id}/actions?limit=200&from={from}").json()
@@ -57,5 +49,5 @@ fn main() {
   check(expected == 0, "every action is listed")
   afresh = coordinator.get("/labs/{id}").json()
   check(afresh.at("trend").at("scores").int() == 0, "the trend starts afresh")
-  check(exec.stop(server, :term, 10s) is :exited(0), "the server stops cleanly")
+  service.stop(server)
 }

@@ -1,45 +1,31 @@
 // Runs a late failure that corrects a great many standings on the built server. Every laboratory
 // misses the first round, and the rest are abandoned, so each warning is carried through them all.
-import exec
-import json
 import tasks
-import time
 import web
-import ./run { check, lab_count, put }
+import ./helpers/service { check, max_labs, Registered }
 
 const abandoned_rounds = 200
 
 // Closes a round in which nobody reports and lot B fails, and returns its id.
-fn play_round(coordinator: web.Client, labs: [Text], number: Int, a_passes: Bool) -> Text {
+fn play_round(coordinator: web.Client, labs: [Registered], number: Int, a_passes: Bool) -> Text {
   allowed = if a_passes { 5s } else { 1h }
-  request = json.object()
-    .put("title", "Round {number}")
-    .put("due", time.format(Clock.now() + allowed))
-    .object("lots", json.object().put("a", "wheat {number}").put("b", "barley {number}"))
-    .put("labs", labs)
-    .finish()
-  id = coordinator.post("/rounds", :bytes("application/json", request)).json().at("id").text()
-  put(coordinator, "/rounds/{id}/lots/a/uniformity", json.object().put("passed", a_passes).finish())
-  put(coordinator, "/rounds/{id}/lots/b/uniformity", `{"passed":false}`)
+  id = service.open_round(coordinator, labs, number, due_in: allowed)
+  service.check_lots(coordinator, id, a_passes, false)
   if a_passes { _ = tasks.sleep(allowed) }
-  _ = coordinator.post("/rounds/{id}/close", :empty)
+  service.close_round(coordinator, id)
   id
 }
 
-fn all_are(coordinator: web.Client, labs: [Text], status: Str) -> Bool {
+fn all_are(coordinator: web.Client, labs: [Registered], status: Str) -> Bool {
   labs.all(
-    lab => coordinator.get("/labs/{lab}").json().at("standing").at("status").text() == status
+    lab => coordinator.get("/labs/{lab.id}").json().at("standing").at("status").text() == status
   )
 }
 
 fn main() {
-  var server = run.start()
-  coordinator = run.log_in("coordinator")
-  labs = List.filled_by(lab_count, at => {
-    request = json.object().put("name", "lab{at}").finish()
-    coordinator.post("/labs", :bytes("application/json", request)).json().at("id").text()
-  })
-
+  var server = service.start()
+  coordinator = service.log_in("coordinator")
+  labs = service.register_labs(coordinator, max_labs)
   first = play_round(coordinator, labs, 0, true)
   for number in 1..=abandoned_rounds { _ = play_round(coordinator, labs, number, false) }
   check(all_are(coordinator, labs, "warned"), "everyone is warned")
@@ -54,11 +40,10 @@ fn main() {
   )
 
   began = Clock.monotonic()
-  put(coordinator, "/rounds/{first}/lots/a/uniformity", `{"passed":false,"reason":"Damp"}`)
+  service.fail_late(coordinator, first, "a")
   Console.print("The late failure took {Clock.monotonic() - began}.")
 
-  _ = exec.stop(server, :kill, 0s)
-  server = run.start()
+  server = service.restart(server)
   check(all_are(coordinator, labs, "clear"), "everyone is clear")
-  check(exec.stop(server, :term, 10s) is :exited(0), "the server stops cleanly")
+  service.stop(server)
 }
