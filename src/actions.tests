@@ -5,7 +5,9 @@ import time
 import server/scenarios { day, kill, move_clock, Reply, start }
 import ./model { Counts, ModelRound, Part }
 import ./ring { Ring }
-import ./scenes { decide_action, excuse, fail_late, refusal, send_action, standing_at, with_server }
+import ./scenes {
+  decide_action, excuse, fail_late, join, log_in, refusal, send_action, standing_at, with_server,
+}
 
 with scenarios
 
@@ -104,6 +106,21 @@ test "a warned laboratory sends an action with too few scores, which outlasts th
     expect standing_at(ring.show(), "standing") == "clear 0" and ring.is_waiting()
     expect ring.decide(1, false).status() == 200
     expect refusal(ring.send()) == "409 no_finding"
+  })
+}
+
+test "an action is still waiting after its laboratory is invited again" {
+  with_server(() => {
+    var ring = Ring()
+    ring.play([(90, 90)])
+    expect ring.send().status() == 201
+    invited = ring.coordinator.post("/labs/{ring.central().id}/invitation", "")
+    expect join(invited.text_at("invitation"), "Central password") == 204
+    ring.labs[4].client = log_in("Central")
+
+    expect ring.actions().text_at("items.0.state") == "waiting"
+    expect refusal(ring.send()) == "409 action_waiting"
+    expect ring.coordinator.post("/labs/nobody/invitation", "").status() == 404
   })
 }
 

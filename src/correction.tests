@@ -111,6 +111,21 @@ test "a deadline that has passed can be kept, or moved into the future to open r
   })
 }
 
+test "once a deadline has passed, an earlier one and a later past one each have their own message" {
+  with_server(() => {
+    var ring = Ring()
+    round = ring.open_sprnig()
+    move_clock(week + day)
+    for (shift, message) in [
+      (-1h, "a deadline can only move later"),
+      (1h, "the new deadline has already passed"),
+    ] {
+      refused = ring.correct(round, due: ring.due(round) + shift)
+      expect refusal(refused) == "400 bad_deadline" and refused.text_at("message") == message
+    }
+  })
+}
+
 test "a report isn't missing until the corrected deadline" {
   with_server(() => {
     var ring = Ring()

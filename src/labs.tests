@@ -128,6 +128,17 @@ test "a laboratory that has never joined keeps its name and its invitation" {
   })
 }
 
+test "a name has up to 64 bytes, with no slash or outer spaces" {
+  with_server(() => {
+    coordinator = log_in("coordinator")
+    longest = "é".repeat(32)
+    expect register_lab(coordinator, longest).status() == 201
+    for name in ["{longest}x", "North/South", " North", "North "] {
+      expect refusal(register_lab(coordinator, name)) == "400 bad_name"
+    }
+  })
+}
+
 // Each row has spellings of one name.
 const spellings: List<List<Text>> = [
   ["Central", "CENTRAL", "central"],
@@ -288,6 +299,22 @@ test "each paged list gives every item once, in order" {
         expect all_pages(client, "/labs/{labs[0].id}/history", limit, "title")
           == ["First", "Third", "Second"]
       }
+    }
+  })
+}
+
+test "a page has 50 items, unless it's asked for 1 to 200" {
+  with_server(() => {
+    coordinator = log_in("coordinator")
+    for at in 0..51 { expect register_lab(coordinator, "lab{at}").status() == 201 }
+    first = coordinator.get("/labs")
+    expect first.int_at("items.size") == 50
+    second = coordinator.get("/labs?from={first.text_at("next")}")
+    expect second.int_at("items.size") == 1 and second.json_at("next") == "null"
+
+    expect coordinator.get("/labs?limit=200").int_at("items.size") == 51
+    for limit in [0, 201] {
+      expect coordinator.get("/labs?limit={limit}").status() == 400
     }
   })
 }

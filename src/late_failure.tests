@@ -107,6 +107,27 @@ test "once both lots fail late, a round is skipped unless one of its samples had
   })
 }
 
+test "after one lot fails before closing and the other late, only a pass on the other counts" {
+  with_server(() => {
+    var ring = Ring()
+    ring.play([(90, 90)])
+    (a, b, at_closing, after) = each<(Int, Int, List<Text>, List<Text>)>(
+      (90, 50, ["warned 2", "warned 1", "clear 0"], ["warned 2", "warned 1", "clear 0"]),
+      (50, 90, ["warned 2", "probation 2", "probation 1"], ["warned 2", "warned 2", "warned 1"]),
+    )
+
+    second = ring.prepare(a, b)
+    expect check_lot(ring.coordinator, second, "a", false).status() == 200
+    ring.close(second)
+    ring.play([(50, 50)])
+    expect ring.standings() == at_closing
+
+    expect fail_late(ring.coordinator, second, "b").status() == 200
+    expect ring.history().text_at("items.1.outcome.grade") == "ungraded"
+    expect ring.standings() == after
+  })
+}
+
 test "a pass still counts after both of its lots fail late" {
   with_server(() => {
     var ring = Ring()

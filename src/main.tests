@@ -50,6 +50,19 @@ test "a laboratory can change its password" {
   })
 }
 
+test "logging out ends just that session, and a wrong old password changes nothing" {
+  with_server(() => {
+    central = add_lab(log_in("coordinator"), "Central")
+    (first, second, path) = (central.client, log_in("Central"), "/labs/{central.id}")
+    expect first.post("/logout", "").status() == 204
+    expect first.get(path).status() == 401 and second.get(path).status() == 200
+
+    change = `{"old_password":"not its password","new_password":"a better password"}`
+    expect refusal(second.put("/password", change)) == "403 bad_password"
+    expect second.get(path).status() == 200 and log_in("Central").get(path).status() == 200
+  })
+}
+
 test "a successor shuts out the last coordinator by changing the password, even over a restart" {
   with_server(() => {
     predecessor = log_in("coordinator")

@@ -1,4 +1,4 @@
-import server/scenarios { day }
+import server/scenarios { day, kill, start }
 import ./scenes {
   add_labs, check_lot, close_round, five_in_a_round, from_now, ids, log_in, new_round, open_as,
   open_round, refusal, with_server,
@@ -53,6 +53,42 @@ test "a lot is issued only once, however its name is typed" {
       request = new_round("Autumn", labs, lot_b: used)
       expect refusal(coordinator.post("/rounds", request)) == "409 lot_used"
     }
+  })
+}
+
+test "a round is refused for its laboratories, then for its deadline, and then for its lots" {
+  with_server(() => {
+    (coordinator, labs, _) = five_in_a_round()
+    past = from_now(-day)
+    expect refusal(coordinator.post("/rounds", new_round("Spring", ids(labs[..4]), past)))
+      == "400 bad_labs"
+    overdue = coordinator.post("/rounds", new_round("Spring", ids(labs), past))
+    expect refusal(overdue) == "400 bad_deadline"
+    expect overdue.text_at("message") == "the deadline has already passed"
+    expect refusal(coordinator.post("/rounds", new_round("Spring", ids(labs), from_now(day * 7))))
+      == "409 lot_used"
+  })
+}
+
+test "a request that's repeated with its Idempotency-Key opens one round, even over a restart" {
+  with_server(() => {
+    coordinator = log_in("coordinator")
+    (labs, due) = (ids(add_labs(coordinator, 5)), from_now(day * 7))
+    keyed = coordinator.with_header("Idempotency-Key", "spring")
+    request = new_round("Spring", labs, due)
+    first = keyed.post("/rounds", request)
+    expect first.status() == 201
+    if each(false, true) {
+      kill()
+      start([])
+    }
+
+    again = keyed.post("/rounds", request)
+    expect again.status() == 201 and again.body == first.body
+    retitled = new_round("Autumn", labs, due, lot_a: "Spring wheat", lot_b: "Spring barley")
+    expect refusal(keyed.post("/rounds", retitled)) == "409 key_reused"
+    expect refusal(coordinator.post("/rounds", request)) == "409 lot_used"
+    expect coordinator.get("/rounds").int_at("items.size") == 1
   })
 }
 

@@ -3,7 +3,7 @@ import server/scenarios { anonymous, checkpoint, day, move_clock, TestClient, wa
 import server/two_worlds
 import ./scenes {
   add_labs, check_lot, close_round, five_in_a_round, ids, log_in, new_round, open_as, packet_codes,
-  refusal, report, sample_codes, send_action, with_server,
+  pass_lots, refusal, report, report_trays, sample_codes, send_action, with_server,
 }
 
 with scenarios
@@ -40,6 +40,21 @@ test "counts that don't add up are refused, and aren't logged" {
       == 400
     expect lab.put(path, `{"trays":[{"normal":100}]}`).status() == 400
     expect not lab.get("{round}/samples").contains("trays")
+  })
+}
+
+test "a report is refused for its code, then for closing, then for the deadline, then for its sum" {
+  with_server(() => {
+    (coordinator, labs, round) = five_in_a_round()
+    lab = labs[4].client
+    code = sample_codes(lab, round)[0]
+    pass_lots(coordinator, round)
+    for expected in ["400 bad_counts", "409 past_due", "409 closed"] {
+      if expected == "409 past_due" { move_clock(day * 14) }
+      if expected == "409 closed" { expect close_round(coordinator, round).status() == 204 }
+      expect refusal(report_trays(lab, round, code, 99, [50])) == expected
+      expect report_trays(lab, round, "S-22222222", 99, [50]).status() == 404
+    }
   })
 }
 
