@@ -1,9 +1,73 @@
-// What has to be true of a round that has just closed. These work it out afresh from the stored
-// rows, and call nothing in closing.stet, so that a slip there can't change them too.
-//
-// They're public only for the claims in closing.stet. They look inside any laboratory's rows, so
-// the claim in main.stet refuses a route that calls one.
+// The rules on closing a round, and on what may change afterward. They work it out afresh from the
+// stored rows, and call nothing in closing.stet, so that a slip there can't change them too.
 part of state
+
+fn keep_closing_rules(before: State, after: State, edit tx: Tx) {
+  State { rounds, entries, outcomes, .. } = after
+
+  closed_rounds_only_fail = rounds.all_changes(before.rounds, (id, old_round, new_round) => {
+    not before.is_closed(id)
+      or (old_round is some(was)
+        and new_round is some(round)
+        and only_fails_late(was, round, tx.now))
+  })
+
+  closing_is_final = closed_rounds_only_fail
+    and entries.all_changes(before.entries, ((id, _), _, _) => not before.is_closed(id))
+    and outcomes.all_changes(
+      before.outcomes,
+      ((id, _), _, _) => not before.is_closed(id) and after.is_closed(id),
+    )
+  kept_closing_is_final = tx.keeps_rule(
+    "outcomes appear at closing, and a closed round changes only by a late failure",
+    closing_is_final,
+  )
+  proved require kept_closing_is_final
+
+  only_uniform_lots_count = outcomes.all_changes(before.outcomes, ((id, _), _, new_outcome) => {
+    marks = new_outcome?.marks else return false
+    lots = rounds.get(id)?.lots else return false
+    (lots.a.uniformity is :passed or marks.a is :not_counted)
+      and (lots.b.uniformity is :passed or marks.b is :not_counted)
+  })
+
+  kept_only_uniform_lots_count =
+    tx.keeps_rule("only a lot that passed its check counts", only_uniform_lots_count)
+  proved require kept_only_uniform_lots_count
+
+  every_report_counts = all_closings(before, after, (id, round) => {
+    after.has_consensus_of_all(id, round.sowing, round.lots.a, :a)
+      and after.has_consensus_of_all(id, round.sowing, round.lots.b, :b)
+  })
+
+  kept_every_report_counts = tx.keeps_rule(
+    "a round closes with each lot checked, and every report in its consensus",
+    every_report_counts,
+  )
+  proved require kept_every_report_counts
+
+  one_outcome_each = all_closings(before, after, (id, round) => {
+    members = after.labs_in(id)
+    outcomes.count_under(id) == before.outcomes.count_under(id) + members.size
+      and members.all(lab => after.has_own_outcome(id, round.lots, lab))
+  })
+
+  kept_one_outcome_each = tx.keeps_rule(
+    "closing gives each laboratory one outcome, from its own reports",
+    one_outcome_each,
+  )
+  proved require kept_one_outcome_each
+
+  missing_only_when_due = outcomes.all_changes(before.outcomes, ((id, _), _, new_outcome) => {
+    marks = new_outcome?.marks else return false
+    (marks.a is not :missing and marks.b is not :missing)
+      or (rounds.get(id) is some(round) and tx.now >= round.due)
+  })
+
+  kept_missing_only_when_due =
+    tx.keeps_rule("no report is marked as missing before the deadline", missing_only_when_due)
+  proved require kept_missing_only_when_due
+}
 
 // Whether `holds` is true of each round that this change closes, given its id and the round.
 inline fn all_closings(before: State, after: State, holds: fn(Text, Round) -> Bool) -> Bool {
@@ -43,21 +107,4 @@ pub fn State.has_own_outcome(self, id: Str, lots: Pair<Lot>, lab: Str) -> Bool {
     and counts.b == @reported(id, lab, :b)
     and marks.a == lots.a.mark(counts.a?.normal, entry.is_excused)
     and marks.b == lots.b.mark(counts.b?.normal, entry.is_excused)
-}
-
-pub fn State.has_one_new_step(self, before: State, id: Str, lab: Str) -> Bool {
-  number = @history.count_under(lab)
-  number == before.history.count_under(lab) + 1
-    and @history.get((lab, number))?.read(private_rows.read_as(lab))?.round_id == id
-}
-
-// Whether this step is for a round that was open, and moves the standing by the laboratory's grade.
-pub fn State.step_follows_grade(self, before: State, lab: Str, number: Int) -> Bool {
-  reader = private_rows.read_as(lab)
-  step = @history.get((lab, number))?.read(reader) else return false
-  outcome = @outcomes.get((step.round_id, step.code)) else return false
-  previous = @history.get((lab, number - 1))?.read(reader)?.standing else Standing {}
-  not before.is_closed(step.round_id)
-    and @entry_of(step.round_id, lab)?.codes.lab == step.code
-    and step.standing == previous.after(grading.grade(outcome.marks))
 }

@@ -1,5 +1,5 @@
-// What has to be true after a lot fails late. Like closing_rules.stet, these work it out afresh
-// from the stored rows, call nothing in late_failure.stet, and are public only for claims.
+// What a late failure may change in a round, and the proofs that it leaves nobody worse off. These
+// work it out afresh from the stored rows, and call nothing in late_failure.stet.
 part of state
 
 // Whether all that has changed in a round is that lots have failed, and each says that it did now.
@@ -8,54 +8,6 @@ fn only_fails_late(was: Round, round: Round, now: Moment) -> Bool {
     and (round.lots.a == was.lots.a or round.lots.a.late_failure?.at == now)
     and (round.lots.b == was.lots.b or round.lots.b.late_failure?.at == now)
 }
-
-pub fn State.step_of(self, lab: Str, number: Int) -> Step? {
-  @history.get((lab, number))?.read(private_rows.read_as(lab))
-}
-
-// Whether this step, if there is one, moves the standing by the grade that counts today.
-pub fn State.step_is_up_to_date(self, lab: Str, number: Int) -> Bool {
-  step = @step_of(lab, number) else return true
-  round = @rounds.get(step.round_id) else return false
-  outcome = @outcomes.get((step.round_id, step.code)) else return false
-  previous = if number <= 1 {
-    Standing {}
-  } else {
-    @step_of(lab, number - 1)?.standing else return false
-  }
-
-  step.standing == previous.after(lot.counted_grade(round.lots, outcome.marks))
-}
-
-// Whether a step that has changed is still for the same outcome, and it and the next are up to
-// date.
-pub fn State.step_is_corrected(self, before: State, lab: Str, number: Int) -> Bool {
-  was = before.step_of(lab, number) else return false
-  step = @step_of(lab, number) else return false
-  step == Step { ..was, standing: step.standing }
-    and @step_is_up_to_date(lab, number)
-    and @step_is_up_to_date(lab, number + 1)
-}
-
-// Whether this step, if there was one, has no worse a standing than it had.
-pub fn State.step_is_no_worse(self, before: State, lab: Str, number: Int) -> Bool {
-  was = before.step_of(lab, number) else return true
-  @step_of(lab, number) is some(step) and step.standing.is_no_worse_than(was.standing)
-}
-
-// Every standing in every history follows from the grades that count today. A new store starts out
-// like this, and `State.rules` ends by proving that each change keeps it so.
-pub spec fn State.has_true_standings(self) -> Bool {
-  every key: (Text, Int) { @step_is_true(key.0, key.1) }
-}
-
-pub spec fn State.step_is_true(self, lab: Str, number: Int) -> Bool {
-  if @step_of(lab, number) is some(step) {
-    number >= 1 and @is_closed(step.round_id) and @step_is_up_to_date(lab, number)
-  }
-}
-
-pub proof fn new_state_has_true_standings() { claim State {}.has_true_standings() }
 
 // What a laboratory's standing after this many rounds would be if no lot had failed late.
 spec fn State.standing_by_closings(self, lab: Str, rounds: Int) -> Standing {

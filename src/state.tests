@@ -35,8 +35,9 @@ test "only a coordinator registers a laboratory, and none is changed or removed"
     == rule
 }
 
-fn entry(lab: Str, code: Str) -> Private<Entry> {
-  Private(lab, Entry { codes: Codes { lab: code, samples: Pair { a: "{code}a", b: "{code}b" } } })
+fn entry(lab: Str, code: Str, is_excused: Bool = false) -> Private<Entry> {
+  codes = Codes { lab: code, samples: Pair { a: "{code}a", b: "{code}b" } }
+  Private(lab, Entry { codes, is_excused })
 }
 
 // Has one open round, "spring", that North is in.
@@ -213,8 +214,10 @@ test "outcomes appear at closing, and a closed round changes only by a late fail
   before.close()
   expect broken(before, state => state.mark(neither)) == rule
   expect broken(before, state => state.change_round(round => round.closed_at = none)) == rule
+  excused = entry("north", "R1", is_excused: true)
+  expect broken(before, state => state.entries.put(("spring", "north"), excused)) == rule
   expect broken(before, state => state.entries.put(("spring", "south"), entry("south", "R2")))
-    == rule
+    == "a round keeps its laboratories and its lots"
 }
 
 test "only a lot that passed its check counts" {
@@ -276,9 +279,7 @@ fn broken_at_closing(side: Side, spoil: fn(edit State)) -> Text? {
   )
   for number in 2..=7 {
     lab = "lab{number}"
-    codes =
-      entry(lab, "R{number}").read(private_rows.read_as(lab))?.codes else panic("it's its own")
-    before.entries.put(("spring", lab), Private(lab, Entry { codes, is_excused: number == 7 }))
+    before.entries.put(("spring", lab), entry(lab, "R{number}", is_excused: number == 7))
     trays: List<Tray> = [Tray { normal: 80 + number, abnormal: 10 - number, ungerminated: 10 }]
     before.reports.put(report_key("spring", lab, side), Private(lab, Report { trays }))
   }
