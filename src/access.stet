@@ -45,23 +45,35 @@ pub fn Viewer.step(self, lab: Str, stored: Private<Step>) -> Step {
   error.found(@read(lab, stored))
 }
 
+// `number` is from 1 to the laboratory's count of closed rounds.
+pub fn Viewer.nth_step(self, state: State, lab: Str, number: Int) -> Step {
+  stored = state.history.get((lab, number)) else panic("a history is numbered from 1, with no gaps")
+  @step(lab, stored)
+}
+
+// The standing that the laboratory's first `rounds` rounds led to.
+pub fn Viewer.standing_after(self, state: State, lab: Str, rounds: Int) -> Standing {
+  if rounds <= 0 { Standing {} } else { @nth_step(state, lab, rounds).standing }
+}
+
 pub fn Viewer.standing(self, state: State, lab: Str) -> Standing {
-  rounds = state.history.count_under(lab)
-  if rounds == 0 { return Standing {} }
-  stored = state.history.get((lab, rounds)) else panic("a history is numbered from 1, with no gaps")
-  @step(lab, stored).standing
+  @standing_after(state, lab, state.history.count_under(lab))
 }
 
 pub fn Viewer.action(self, lab: Str, stored: Private<Action>) -> Action {
   error.found(@read(lab, stored))
 }
 
+// `number` is from 1 to the laboratory's count of actions.
+pub fn Viewer.nth_action(self, state: State, lab: Str, number: Int) -> Action {
+  stored = state.actions.get((lab, number)) else panic("actions are numbered from 1, with no gaps")
+  @action(lab, stored)
+}
+
 // Only the latest action can be waiting.
 pub fn Viewer.has_action_waiting(self, state: State, lab: Str) -> Bool {
   sent = state.actions.count_under(lab)
-  if sent == 0 { return false }
-  stored = state.actions.get((lab, sent)) else panic("actions are numbered from 1, with no gaps")
-  @action(lab, stored).state() is :waiting
+  sent > 0 and @nth_action(state, lab, sent).state() is :waiting
 }
 
 // For what a laboratory has to do itself, and the coordinator can't do for it.

@@ -11,7 +11,7 @@ import ./access { Viewer }
 import ./paging { Page, Wanted }
 import ./results { OutcomeView }
 import ./standing { Standing }
-import ./state { database, Lab, State, Step }
+import ./state { database, Lab, State }
 import ./trend { Trend }
 
 pub fn add_routes(edit router: http.Router<Text>) {
@@ -92,15 +92,11 @@ fn history(caller: SignedIn<Text>, request: Request, id: Str, wanted: Wanted) ->
 pub fn reply_to_history(viewer: Viewer, state: State, id: Str, wanted: Wanted) -> Page<PastRound> {
   _ = viewer.lab(state, id)
   latest_first = state.history.all().under(id).reversed()
-  page = latest_first.page(wanted.from, wanted.limit, (_, stored) => {
-    step = viewer.step(id, stored)
-    outcome =
-      state.outcomes.get((step.round_id, step.code)) else panic("a step is saved with its outcome")
-    (step, outcome)
-  })
+  page = latest_first.page(wanted.from, wanted.limit, (_, stored) => viewer.step(id, stored))
 
-  // The rounds are read outside the walk, where privacy.stet's proof can follow that.
-  items = page.items.map(((step, outcome)) => {
+  // The other tables are read outside the walk, where privacy.stet's proof can follow that.
+  items = page.items.map(step => {
+    outcome = state.outcome_of(step)
     round = viewer.round(state, step.round_id)
     PastRound {
       round: step.round_id,

@@ -7,7 +7,6 @@ import ./grading { Grade }
 import ./lot { LateFailure, Lot }
 import ./pair { Side }
 import ./round { Round }
-import ./standing { Standing }
 import ./state { database, no_worse_grades_never_hurt, State, Step }
 
 // Returns the round as it now is.
@@ -139,7 +138,8 @@ fn redo_standings(viewer: Viewer, edit state: State, lab: Str, first: Int) {
     }
 
     step = viewer.step(lab, state.history.get((lab, number)) else return)
-    standing = standing_before(viewer, state, lab, number).after(counted_grade(viewer, state, step))
+    previous = viewer.standing_after(state, lab, number - 1)
+    standing = previous.after(counted_grade(viewer, state, step))
 
     // If this one is as it was, so are all that follow from it.
     if standing == step.standing { return }
@@ -148,15 +148,6 @@ fn redo_standings(viewer: Viewer, edit state: State, lab: Str, first: Int) {
   }
 }
 
-fn standing_before(viewer: Viewer, state: State, lab: Str, number: Int) -> Standing {
-  if number <= 1 { return Standing {} }
-  stored =
-    state.history.get((lab, number - 1)) else panic("a history is numbered from 1, with no gaps")
-  viewer.step(lab, stored).standing
-}
-
 fn counted_grade(viewer: Viewer, state: State, step: Step) -> Grade {
-  outcome =
-    state.outcomes.get((step.round_id, step.code)) else panic("a step is saved with its outcome")
-  lot.counted_grade(viewer.round(state, step.round_id).lots, outcome.marks)
+  lot.counted_grade(viewer.round(state, step.round_id).lots, state.outcome_of(step).marks)
 }

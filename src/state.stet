@@ -119,6 +119,10 @@ pub fn State.steps_in(self, round_id: Str) -> List<(Text, Int)> {
   @history.all_with_key(it => it.round, round_id).keys()
 }
 
+pub fn State.outcome_of(self, step: Step) -> Outcome {
+  @outcomes.get((step.round_id, step.code)) else panic("a step is saved with its outcome")
+}
+
 fn State.is_closed(self, round_id: Str) -> Bool { @rounds.get(round_id)?.closed_at is not none }
 
 pub fn State.has_sealed_report(self, lab: Str) -> Bool {

@@ -70,9 +70,7 @@ fn fresh_start(viewer: Viewer, state: State, lab: Str) -> Text? {
   for number in reverse 1..sent + 1 {
     invariant latest_stamp(state, lab, number - 1) == latest_stamp(state, lab, sent)
 
-    stored =
-      state.actions.get((lab, number)) else panic("actions are numbered from 1, with no gaps")
-    action = viewer.action(lab, stored)
+    action = viewer.nth_action(state, lab, number)
     if action.state() is :accepted { return action.stamp }
   }
 
@@ -92,9 +90,7 @@ fn latest_rounds(viewer: Viewer, state: State, lab: Str, start: Text?) -> List<C
     invariant rounds + rounds_that_count(state, lab, start, number - 1, 6 - rounds.size)
       == rounds_that_count(state, lab, start, steps, 6)
 
-    stored =
-      state.history.get((lab, number)) else panic("a history is numbered from 1, with no gaps")
-    step = viewer.step(lab, stored)
+    step = viewer.nth_step(state, lab, number)
 
     // Rounds close in any order, so one that opened since the start may be behind this one.
     if start is some(stamp) and step.round_id < stamp { continue }
@@ -109,9 +105,7 @@ fn latest_rounds(viewer: Viewer, state: State, lab: Str, start: Text?) -> List<C
 fn closed_round(viewer: Viewer, state: State, step: Step) -> ClosedRound {
   round = viewer.round(state, step.round_id)
   if not round.is_closed() { panic("a step is saved when its round closes") }
-  outcome =
-    state.outcomes.get((step.round_id, step.code)) else panic("a step is saved with its outcome")
-  ClosedRound { id: step.round_id, round, outcome }
+  ClosedRound { id: step.round_id, round, outcome: state.outcome_of(step) }
 }
 
 fn ClosedRound.readings(self) -> List<Reading> {
