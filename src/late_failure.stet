@@ -1,13 +1,12 @@
 // Failing a lot after its round has closed, which works out the standings again in the same change.
 // The outcomes stay as they were saved, and are read through `lot.marks_now`.
 import server/private_rows { Private }
-import server/rules
 import ./access { Viewer }
 import ./grading { Grade }
 import ./lot { LateFailure, Lot }
 import ./pair { Side }
 import ./round { Round }
-import ./state { database, no_worse_grades_never_hurt, State, Step }
+import ./state { no_worse_grades_never_hurt, State, Step }
 
 // Returns the round as it now is.
 pub fn save(viewer: Viewer, edit state: State, id: Str, side: Side, failure: LateFailure) -> Round {
@@ -42,47 +41,13 @@ pub fn save(viewer: Viewer, edit state: State, id: Str, side: Side, failure: Lat
   }
 
   state.rounds.put(id, round)
-  redo_round(viewer, edit state, id)
+  redo_steps(viewer, edit state, state.steps_in(id))
 
   // The standings still follow from the grades that count, and none of those has got worse.
   prove if (old state).has_true_standings() { state.has_true_standings() }
   prove if (old state).has_true_standings() { state.has_no_worse_grades(old state) }
   proof no_worse_grades_never_hurt(old state, state)
   round
-}
-
-// Where both lots of a round failed late, older versions saved standings that skip it for a
-// laboratory that passed on just one. This corrects those, and can be stopped and run again. Each
-// laboratory has a change of its own, since all of them together may be too large for one.
-pub fn update_saved_standings(viewer: Viewer) {
-  for lab, numbers in steps_that_failed_twice(database.state()) {
-    database.change(rules.no_caller(), (state, _) => redo_steps(viewer, edit state, lab, numbers))
-  }
-}
-
-// The numbers of each laboratory's steps for the rounds whose lots both failed late.
-fn steps_that_failed_twice(state: State) -> Map<Text, List<Int>> {
-  var steps = Map<Text, List<Int>>()
-  for (id, round) in state.rounds.all().to_list() {
-    if Side.all.all(side => round.lots.at(side).late_failure is not none) {
-      for (lab, number) in state.steps_in(id) { steps.get_or_insert(lab, []).push(number) }
-    }
-  }
-
-  steps
-}
-
-fn redo_steps(viewer: Viewer, edit state: State, lab: Str, numbers: [Int]) {
-  claim if succeeds { only_corrects(old state, state) }
-
-  // Standings that are right already are left alone.
-  claim if succeeds and (old state).has_true_standings() { identical(state, old state) }
-
-  for number in numbers {
-    invariant only_corrects(old state, state)
-
-    redo_standings(viewer, edit state, lab, number)
-  }
 }
 
 spec fn only_corrects(before: State, after: State) -> Bool {
@@ -98,10 +63,15 @@ spec fn is_up_to_date(state: State, id: Str) -> Bool {
   }
 }
 
-fn redo_round(viewer: Viewer, edit state: State, id: Str) {
-  claim if succeeds { only_corrects(old state, state) and is_up_to_date(state, id) }
+// Works out the standings again from each of these steps on. They're given by their keys.
+pub fn redo_steps(viewer: Viewer, edit state: State, keys: [(Text, Int)]) {
+  claim if succeeds {
+    only_corrects(old state, state) and every key in keys { state.step_is_up_to_date(key.0, key.1) }
+  }
 
-  keys = state.steps_in(id)
+  // Standings that are right already are left alone.
+  claim if succeeds and (old state).has_true_standings() { identical(state, old state) }
+
   for done, (lab, number) in keys {
     invariant only_corrects(old state, state)
     invariant every at in 0..done { state.step_is_up_to_date(keys[at].0, keys[at].1) }

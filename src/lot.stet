@@ -87,7 +87,9 @@ pub fn counted_grade(lots: Pair<Lot>, at_closing: Pair<Mark>) -> Grade {
 
   now = grading.grade(marks_now(lots, at_closing))
   if now is not :ungraded { return now }
-  grading.grade(Pair.of(side => {
-    if at_closing.at(side).grade() is :poor { Mark.not_counted } else { at_closing.at(side) }
-  }))
+
+  // Neither sample counts now, so one that was poor is forgotten. The worse of the passes is left.
+  (a, b) = (at_closing.a.grade(), at_closing.b.grade())
+  if a is :questionable or b is :questionable { return :questionable }
+  if a is :satisfactory or b is :satisfactory { :satisfactory } else { :ungraded }
 }

@@ -15,7 +15,7 @@ import ./accounts
 import ./actions
 import ./entries
 import ./labs
-import ./late_failure
+import ./old_data
 import ./privacy
 import ./results
 import ./rounds
@@ -69,7 +69,7 @@ fn main() {
       database,
       coordinator_role,
     )
-    late_failure.update_saved_standings(access.viewer_at_startup())
+    old_data.update_saved_standings(access.viewer_at_startup())
     cores.each(config.core_count(port), _ => {
       http.serve(
         host,
