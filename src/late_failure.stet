@@ -1,65 +1,15 @@
-// Failing a lot after its round has closed, which works out the standings again in the same change.
-// The outcomes stay as they were saved, and are read through `lot.marks_now`.
+// What a late failure does to the saved standings, which are worked out again from its round on.
+// The outcomes stay as they were saved, and count through `lot.counted_grade`.
 import server/private_rows { Private }
 import ./access { Viewer }
 import ./grading { Grade }
-import ./lot { LateFailure, Lot }
-import ./pair { Side }
-import ./round { Round }
-import ./state { no_worse_grades_never_hurt, State, Step }
+import ./lot
+import ./state { State, Step }
 
-// Returns the round as it now is.
-pub fn save(viewer: Viewer, edit state: State, id: Str, side: Side, failure: LateFailure) -> Round {
-  // It's saved as it was given, and for that lot alone, unless the lot had failed already.
-  claim if succeeds {
-    (old state).rounds.row(id) is some(was)
-      and state.rounds.row(id) == result
-      and result.lots.at(side).uniformity is :failed
-      and if was.lots.at(side).uniformity is :failed {
-        identical(state, old state)
-      } else {
-        result.lots.at(side).late_failure == failure
-          and every other: Side { other == side or result.lots.at(other) == was.lots.at(other) }
-      }
-  }
-
-  claim if succeeds { identical(state, old state) or is_up_to_date(state, id) }
-
-  // Nobody is worse off than they were just before it.
-  claim if succeeds and (old state).has_true_standings() {
-    every key: (Text, Int) { state.step_is_no_worse(old state, key.0, key.1) }
-  }
-
-  var round = viewer.round(state, id)
-  if round.lots.at(side).uniformity is :failed { return round }
-
-  round.lots.at(side) = Lot {
-    ..round.lots.at(side),
-    uniformity: :failed,
-    consensus: none,
-    late_failure: failure,
-  }
-
-  state.rounds.put(id, round)
-  redo_steps(viewer, edit state, state.steps_in(id))
-
-  // The standings still follow from the grades that count, and none of those has got worse.
-  prove if (old state).has_true_standings() { state.has_true_standings() }
-  prove if (old state).has_true_standings() { state.has_no_worse_grades(old state) }
-  proof no_worse_grades_never_hurt(old state, state)
-  round
-}
-
-spec fn only_corrects(before: State, after: State) -> Bool {
+pub spec fn only_corrects(before: State, after: State) -> Bool {
   after.history.has_same_origin(before.history) and every key: (Text, Int) {
     identical(after.history.row(key), before.history.row(key))
       or after.step_is_corrected(before, key.0, key.1)
-  }
-}
-
-spec fn is_up_to_date(state: State, id: Str) -> Bool {
-  every key: (Text, Int) {
-    state.step_of(key.0, key.1)?.round_id != id or state.step_is_up_to_date(key.0, key.1)
   }
 }
 

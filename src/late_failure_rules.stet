@@ -1,5 +1,6 @@
 // What a late failure may change in a round, and the proofs that it leaves nobody worse off. These
-// work it out afresh from the stored rows, and call nothing in late_failure.stet.
+// work it out afresh from the stored rows, and call nothing in uniformity.stet or
+// late_failure.stet.
 part of state
 
 // Whether all that has changed in a round is that lots have failed, and each says that it did now.

@@ -21,6 +21,7 @@ import ./results
 import ./rounds
 import ./samples
 import ./state { coordinator_role, database }
+import ./uniformity
 
 // These are the only ways to look inside a laboratory's rows.
 claim never uses private_rows.read_as except [
@@ -38,6 +39,7 @@ fn add_routes(edit router: http.Router<Text>) {
   labs.add_routes(edit router)
   actions.add_routes(edit router)
   rounds.add_routes(edit router)
+  uniformity.add_routes(edit router)
   entries.add_routes(edit router)
   samples.add_routes(edit router)
   results.add_routes(edit router)

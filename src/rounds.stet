@@ -9,10 +9,9 @@ import ./access { Viewer }
 import ./codes
 import ./consensus { min_reports }
 import ./correction { Correction }
-import ./late_failure
-import ./lot { Label, LateFailure, Lot }
+import ./lot { Label, Lot }
 import ./paging { Page, Wanted }
-import ./pair { Pair, Side }
+import ./pair { Pair }
 import ./round { check_not_too_far, Round }
 import ./state { database, Entry, State }
 import ./trays { Sowing }
@@ -24,11 +23,6 @@ pub fn add_routes(edit router: http.Router<Text>) {
   router.read("GET /rounds", list)
   router.read("GET /rounds/:id", show)
   router.write("PATCH /rounds/:id", correct)
-
-  // A late failure can correct any number of later standings, and has to do so in one change.
-  router.with(http.Options { cpu: 10s }, group => {
-    group.write("PUT /rounds/:id/lots/:lot/uniformity", record_uniformity)
-  })
 }
 
 pub data RoundView is Json {
@@ -40,7 +34,7 @@ pub data RoundView is Json {
   closed_at: Moment?,
 }
 
-fn view(viewer: Viewer, id: Str, round: Round) -> RoundView {
+pub fn view(viewer: Viewer, id: Str, round: Round) -> RoundView {
   Round { title, due, sowing, closed_at, .. } = round
   RoundView { id, title, due, sowing, lots: viewer.read_lots(round), closed_at }
 }
@@ -135,53 +129,4 @@ fn correct(coordinator: Staff<Text>, request: Request, id: Str, given: Correctio
     round = correction.save(viewer, edit state, id, given, tx.now)
     http.json_of(200, view(viewer, id, round))
   })
-}
-
-// A reason goes with a failure after closing, and with nothing else.
-data Verdict { passed: Bool, reason: Label? }
-Verdict is Json { null_is_none = false }
-
-fn record_uniformity(
-  coordinator: Staff<Text>,
-  request: Request,
-  id: Str,
-  lot: Side,
-  verdict: Verdict,
-) -> Response {
-  database.write(request, coordinator, (state, tx) => {
-    viewer = access.writer_for(tx)
-    round = if viewer.round(state, id).is_closed() and not verdict.passed {
-      reason = error.check_field("reason", verdict.reason, "is needed once the round is closed")
-      late_failure.save(viewer, edit state, id, lot, LateFailure { at: tx.now, reason })
-    } else {
-      save_verdict(viewer, edit state, id, lot, verdict)
-    }
-
-    http.json_of(200, view(viewer, id, round))
-  })
-}
-
-// Returns the round as it now is.
-fn save_verdict(viewer: Viewer, edit state: State, id: Str, lot: Side, verdict: Verdict) -> Round {
-  // The verdict is saved as it was given, and for that lot alone.
-  claim if succeeds {
-    state.rounds.row(id) == result
-      and result.lots.at(lot).uniformity == if verdict.passed { :passed } else { :failed }
-      and every other: Side {
-        other == lot or (old state).rounds.row(id)?.lots.at(other) == result.lots.at(other)
-      }
-  }
-
-  var round = viewer.round(state, id)
-  round.check_open()
-  error.check(verdict.reason is none, "a verdict has no reason until the round is closed")
-
-  // Otherwise a lot could be checked again and again until it passed.
-  if verdict.passed and round.lots.at(lot).uniformity is :failed {
-    fail error.conflict("the lot has already failed its check", code: "lot_failed")
-  }
-
-  round.lots.at(lot).uniformity = if verdict.passed { :passed } else { :failed }
-  state.rounds.put(id, round)
-  round
 }

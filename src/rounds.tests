@@ -92,19 +92,6 @@ test "a request that's repeated with its Idempotency-Key opens one round, even o
   })
 }
 
-test "a lot that has passed can still fail, and one that has failed stays failed" {
-  with_server(() => {
-    (coordinator, labs, round) = five_in_a_round()
-    expect check_lot(labs[0].client, round, "a", false).status() == 403
-    expect check_lot(coordinator, round, "c", true).status() == 404
-    expect check_lot(coordinator, round, "b", true).text_at("lots.b.uniformity") == "passed"
-    expect check_lot(coordinator, round, "b", false).text_at("lots.b.uniformity") == "failed"
-    expect refusal(check_lot(coordinator, round, "b", true)) == "409 lot_failed"
-    expect coordinator.get(round).text_at("lots.a.uniformity") == "unchecked"
-    expect not labs[0].client.get(round).contains("failed")
-  })
-}
-
 test "a laboratory is shown the deadline and the sowing as they were set, and the lots at closing" {
   with_server(() => {
     coordinator = log_in("coordinator")

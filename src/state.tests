@@ -4,10 +4,10 @@
 import ./access
 import ./action { Decision }
 import ./closing
-import ./late_failure
 import ./lot { LateFailure, Uniformity }
 import ./pair { Pair }
 import ./trays { InTray }
+import ./uniformity { save_late_failure }
 
 // Returns the name of the first rule that `user_id` would break by this edit, or none.
 fn broken_by(user_id: Str, before: State, make_edit: fn(edit State)) -> Text? {
@@ -383,7 +383,7 @@ fn broken_by_late_failure(side: Side, spoil: fn(edit State)) -> Text? {
   for id in ["spring", "autumn"] { closing.close(edit before, tx, id) }
 
   broken(before, state => {
-    _ = late_failure.save(access.writer_for(tx), edit state, "spring", side, mistake)
+    _ = save_late_failure(access.writer_for(tx), edit state, "spring", side, mistake)
     spoil(edit state)
   })
 }
