@@ -2,8 +2,9 @@
 import error
 import json { Json }
 import ./access { Viewer }
+import ./deadline
 import ./lot { Label }
-import ./round { check_not_too_far, Round }
+import ./round { Round }
 import ./state { State }
 import ./trays { Sowing, TrayCount, TraySize }
 
@@ -45,10 +46,8 @@ pub fn save(viewer: Viewer, edit state: State, id: Str, given: Correction, now: 
   var round = viewer.round(state, id)
   round.check_open()
   if given.title is some(title) { round.title = title }
-  if given.due is some(due) and due != round.due {
-    error.check(due > round.due, "a deadline can only move later", code: "bad_deadline")
-    error.check(due > now, "the new deadline has already passed", code: "bad_deadline")
-    check_not_too_far(due, now)
+  if given.due is some(due) {
+    deadline.check_corrected(round.due, due, now)
     round.due = due
   }
 

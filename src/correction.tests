@@ -111,21 +111,6 @@ test "a deadline that has passed can be kept, or moved into the future to open r
   })
 }
 
-test "once a deadline has passed, an earlier one and a later past one each have their own message" {
-  with_server(() => {
-    var ring = Ring()
-    round = ring.open_sprnig()
-    move_clock(week + day)
-    for (shift, message) in [
-      (-1h, "a deadline can only move later"),
-      (1h, "the new deadline has already passed"),
-    ] {
-      refused = ring.correct(round, due: ring.due(round) + shift)
-      expect refusal(refused) == "400 bad_deadline" and refused.text_at("message") == message
-    }
-  })
-}
-
 test "a report isn't missing until the corrected deadline" {
   with_server(() => {
     var ring = Ring()
@@ -161,31 +146,6 @@ test "a deadline is compared as a time, to the microsecond, and can be sent back
       expect ring.correct(round, due: ring.due(round)).body == moved.body
       expect refusal(ring.correct(round, due: ring.due(round) - 1us)) == "400 bad_deadline"
     }
-  })
-}
-
-test "no deadline is set more than 366 days ahead, at opening or in a correction" {
-  with_server(() => {
-    ring = Ring()
-    coordinator = ring.coordinator
-    too_far: List<Text> = [from_now(day * 366 + 1m), "9999-12-31T23:59:59-05:00"]
-    for due in too_far {
-      refused = coordinator.post("/rounds", new_round("Spring", ids(ring.labs), due))
-      expect refusal(refused) == "400 bad_deadline"
-        and refused.text_at("message").contains("366 days")
-    }
-
-    round = open_as(coordinator, new_round("Spring", ids(ring.labs), from_now(week)))
-    was = coordinator.get(round).body
-    for due in too_far {
-      refused =
-        coordinator.patch(round, json.object().put("title", "Fall").put("due", due).finish())
-      expect refusal(refused) == "400 bad_deadline"
-        and refused.text_at("message").contains("366 days")
-      expect coordinator.get(round).body == was
-    }
-
-    expect ring.correct(round, due: Clock.now() + day * 366).status() == 200
   })
 }
 

@@ -9,10 +9,11 @@ import ./access { Viewer }
 import ./codes
 import ./consensus { min_reports }
 import ./correction { Correction }
+import ./deadline
 import ./lot { Label, Lot }
 import ./paging { Page, Wanted }
 import ./pair { Pair }
-import ./round { check_not_too_far, Round }
+import ./round { Round }
 import ./state { database, Entry, State }
 import ./trays { Sowing }
 
@@ -50,8 +51,7 @@ data NewRound is Json {
 fn open(coordinator: Staff<Text>, request: Request, new: NewRound) -> Response {
   database.write(request, coordinator, (state, tx) => {
     check_labs(state, new.labs)
-    error.check(tx.now < new.due, "the deadline has already passed", code: "bad_deadline")
-    check_not_too_far(new.due, tx.now)
+    deadline.check_first(new.due, tx.now)
     id = tx.new_id()
     lots = Pair.of(side => Lot { name: new.lots.at(side) })
     round = Round { title: new.title, due: new.due, sowing: new.sowing, lots }
