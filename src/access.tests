@@ -1,5 +1,5 @@
-// Each scene is played twice, with only a secret changed, and fails if a laboratory is sent
-// anything different by any route.
+// Each scene but the last is played twice, with only a secret changed, and fails if a laboratory is
+// sent anything different by any route. The last is about the log.
 import server/scenarios { checkpoint, day, Reply, TestClient, wait }
 import server/two_worlds
 import ./ring { Ring }

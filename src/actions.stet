@@ -68,8 +68,8 @@ fn file_action(edit state: State, edit tx: Tx, text: Statement) -> ActionView {
   view(number, action)
 }
 
-// Refuses unless the laboratory has a finding or a poor round to answer, and returns its action's
-// number.
+// Refuses unless the laboratory has a finding, a warning or a probation to answer, and no action
+// waiting. Returns the new action's number.
 pub fn check_action(viewer: Viewer, state: State) -> Int {
   if viewer.has_action_waiting(state, viewer.id) {
     fail error.conflict("an action is already waiting for a decision", code: "action_waiting")
@@ -137,7 +137,7 @@ fn decide(
   })
 }
 
-// It doesn't matter whether the finding that the action answers is still there.
+// It doesn't matter whether what the action answers is still there.
 fn save_decision(
   viewer: Viewer,
   edit state: State,

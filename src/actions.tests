@@ -124,7 +124,7 @@ test "an action is still waiting after its laboratory is invited again" {
   })
 }
 
-test "an action needs its own laboratory, a text and a finding, and a refusal changes nothing" {
+test "an action needs its own laboratory, a text and something to answer, or it changes nothing" {
   with_server(() => {
     ring = reading_high()
     (central, other) = (ring.central(), ring.labs[0])

@@ -1,4 +1,4 @@
-// The routes by which a coordinator packs the samples and follows who has reported.
+// The routes by which a coordinator packs the samples, follows who has reported and excuses them.
 import json { Json }
 import server/http { Request, Response, Staff }
 import server/private_rows { Private }

@@ -109,7 +109,8 @@ pub fn reply_to_history(viewer: Viewer, state: State, id: Str, wanted: Wanted) -
   Page { items, next: page.next }
 }
 
-// For a laboratory that has lost its password. Its old password and sessions stop working.
+// For a laboratory that has lost its password or its invitation, or let that run out. Its old
+// password, sessions and invitation stop working.
 fn invite_again(coordinator: Staff<Text>, request: Request, id: Str) -> Response {
   invitation = auth.new_token()
   database.write(request, coordinator, (state, tx) => {

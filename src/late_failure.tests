@@ -164,7 +164,7 @@ test "a missing or excused sample of a lot that fails late isn't counted" {
   })
 }
 
-test "a round that closes after a late failure counts on from the corrected standing" {
+test "a round that closes after a late failure counts on from the standing that it left" {
   with_server(() => {
     var ring = Ring()
     ring.play([(90, 50)])
@@ -177,7 +177,7 @@ test "a round that closes after a late failure counts on from the corrected stan
   })
 }
 
-test "a correction carries through every later round, even one that's ungraded" {
+test "a late failure carries through every later round, even one that's ungraded" {
   with_server(() => {
     var ring = Ring()
     ring.play([(90, 50)])

@@ -14,7 +14,8 @@ pub type Uniformity = unchecked | passed | failed
 // When and why a lot was failed after its round had closed.
 pub data LateFailure is Json { at: Moment, reason: Label }
 
-// A lot is given its consensus at closing, if it passed its check and has enough reports.
+// A lot is given its consensus at closing, if it passed its check and has enough reports. A late
+// failure takes that away.
 pub data Lot is Json {
   name: Label,
   uniformity: Uniformity = :unchecked,

@@ -1,5 +1,5 @@
 // A ring test for seed laboratories. NOTES.md lists the rules that must always hold, state.stet
-// has the data and the rules on every change, and access.stet says who may see what.
+// has the data, the `_rules` files check every change to it, and access.stet says who may see what.
 
 import cores
 import settings

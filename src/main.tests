@@ -85,7 +85,7 @@ fn set_up_customer(name: Str) -> Customer {
   lab = add_lab(coordinator, name)
   spare = log_in(name)
 
-  // This isn't a `Ring`, whose Central reports last. The search tests a route as its first sender.
+  // This isn't a `Ring`, whose Central reports last. The search needs `lab` to report first.
   members = [copy lab] + List.filled_by(4, at => add_lab(coordinator, "other {name} {at}"))
   labs = ids(members)
 

@@ -1,6 +1,6 @@
-// A plain version of the scoring and of corrections, written from README.md and NOTES.md. It gives
-// what the service should publish, and shares no code or types with the service, so keep it that
-// way.
+// A plain version of the scoring, standings, trends and corrections, written from README.md and
+// NOTES.md. It gives what the service should publish, and shares no code or types with the service,
+// so keep it that way.
 import json { Json }
 
 type Figure = Decimal(2)

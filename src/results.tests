@@ -125,13 +125,13 @@ test "a closed round refuses a report, a pass, an excuse and a second closing" {
   })
 }
 
-test "a correction or a failed check that races with closing is either scored or refused" {
+test "a replaced report or a failed check that races with closing is either scored or refused" {
   with_server(() => {
     (coordinator, labs, round) = five_in_a_round()
     report_all(coordinator, round, labs, agreeing)
     pass_lots(coordinator, round)
     code = coordinator.get("{round}/entries").text_at("entries.0.samples.a.code")
-    (corrected, failed, closed) = simulate(
+    (replaced, failed, closed) = simulate(
       only: [],
       () => tasks.all(
         () => report(labs[0].client, round, code, 50).status(),
@@ -142,7 +142,7 @@ test "a correction or a failed check that races with closing is either scored or
 
     samples = own_outcome(labs[0], round).samples
     expect closed == 204
-    expect (corrected, samples.a.counts?.normal) is (200, some(50)) | (409, some(88))
+    expect (replaced, samples.a.counts?.normal) is (200, some(50)) | (409, some(88))
 
     // After closing, the failure would need a reason.
     expect (failed, samples.b.mark[..]) is (200, "not_counted") | (400, "satisfactory")

@@ -8,7 +8,7 @@ import ./scenes {
 
 with scenarios
 
-test "a laboratory can correct its report until the deadline" {
+test "a laboratory can replace its report until the deadline" {
   with_server(() => {
     (_, labs, round) = five_in_a_round()
     lab = labs[0].client

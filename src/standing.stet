@@ -1,5 +1,6 @@
 // How a laboratory's rounds add up. A poor round is a warning, and another before the warning has
-// lapsed is probation. Either ends after two graded rounds in a row that aren't poor.
+// lapsed is probation. Either ends after two passes in a row. `lot.counted_grade` says how a round
+// counts.
 import json { Json }
 import ./grading { Grade }
 

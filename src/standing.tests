@@ -15,7 +15,7 @@ test "a poor round on probation starts the count again" {
   expect status_after([:poor, :poor, :satisfactory, :poor, :satisfactory, :satisfactory]) == :clear
 }
 
-test "an ungraded round is as if it hadn't happened" (grades: List<Grade>) {
+test "a round that counts as ungraded is as if it hadn't happened" (grades: List<Grade>) {
   expect status_after(grades) == status_after(grades.filter(grade => grade is not :ungraded))
 }
 

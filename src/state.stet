@@ -39,11 +39,13 @@ pub fn report_key(round_id: Str, lab: Str, side: Side) -> (Text, Text, Text) {
   (round_id, lab, side.name)
 }
 
-// What a laboratory found in a closed round, and how that was marked at closing. To show or
-// count the marks, go through `lot.marks_now`.
+// What a laboratory found in a closed round, and how that was marked at closing. A lot can fail
+// after that, so show or score the marks through `lot.marks_now`, and count them toward a standing
+// through `lot.counted_grade`.
 pub data Outcome { counts: Pair<Totals?>, marks: Pair<Mark> }
 
-// One round in a laboratory's history: the key of its outcome, and the standing that it led to.
+// One round in a laboratory's history: the key of its outcome, and the standing that it leads to.
+// A late failure can change that standing.
 pub data Step { round_id: Text, code: Text, standing: Standing }
 
 pub data RoundIndexes { lot: store.Index<Text> }

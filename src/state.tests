@@ -415,7 +415,7 @@ fn State.set_step(edit self, number: Int, round_id: Str, code: Str, standing: St
   @history.put(("north", number), Private("north", Step { round_id, code, standing }))
 }
 
-test "a late failure corrects each standing from its round on, and nothing else in a history" {
+test "a late failure redoes each standing from its round on, and nothing else in a history" {
   rule = "a standing moves only by the laboratory's own grades"
   (side, probation) = (each(Side.all), warned.after(:poor))
   expect broken_by_late_failure(side, state => {

@@ -12,7 +12,7 @@ import ./rounds
 import ./state { database, no_worse_grades_never_hurt, State }
 
 pub fn add_routes(edit router: http.Router<Text>) {
-  // A late failure can correct any number of later standings, and has to do so in one change.
+  // A late failure can change any number of later standings, and has to do so in one change.
   router.with(http.Options { cpu: 10s }, group => {
     group.write("PUT /rounds/:id/lots/:lot/uniformity", record_uniformity)
   })

@@ -1,4 +1,4 @@
-// Runs a late failure that corrects a great many standings on the built server. Every laboratory
+// Runs a late failure that changes a great many standings on the built server. Every laboratory
 // misses the first round, and the rest are abandoned, so each warning is carried through them all.
 import tasks
 import web
