@@ -1,25 +1,49 @@
 # Seed Laboratory Ring Test
 
-An HTTP service that compares laboratories' sealed results on matching seed samples. A coordinator
-opens a round on two seed lots, and each laboratory gets a coded sample of each and reports its
-counts in private. Closing the round scores everyone against a consensus, says who is biased and who
-is erratic, and moves each laboratory's standing. Across rounds, each laboratory has a trend. It can
-answer that, or a warning or probation, with a corrective action. NOTES.md has the rules.
+Seed laboratories show that they're competent by testing portions of the same seed lots and comparing
+what they find. This HTTP service runs those comparisons, and stores the results.
 
-## Running it
+A coordinator opens a round on two seed lots, and sends each laboratory a coded sample of each. The
+laboratories sow their samples, and report in private how many seeds sprouted normally, abnormally or
+not at all. When the round closes, the service scores each laboratory against a consensus, and says
+whether it reads high, reads low or just scatters. Laboratories see each other only under codes.
+
+The service also follows each laboratory from round to round. Poor rounds move its standing to a
+warning and then to probation, and its trend shows a bias that's too small for one round to show. A
+laboratory can answer either with a corrective action, which the coordinator accepts or declines.
+
+SPEC.md is the owner's brief, NOTES.md has the finer rules, and AGENTS.md is for programmers.
+
+## Starting the service
 
     stet build
     COORDINATOR_NAME=coordinator COORDINATOR_PASSWORD='a long secret' tmp/main
 
-It listens on `HOST` and `PORT` (127.0.0.1:8080), and keeps its data in the folder `DATA` (data/).
-The coordinator's account is made at the first start, and changing `COORDINATOR_PASSWORD` later has no
-effect on it, so use `PUT /password`. If the service is called by a host name, list that in `HOSTS`.
+It listens on `HOST` and `PORT` (127.0.0.1:8080), and keeps its data in the folder `DATA` (data/). If
+it's called by a host name, list that in `HOSTS`.
 
-No route removes a coordinator. A successor takes over the account and changes its password, which
-ends its other sessions. Starting with a new `COORDINATOR_NAME` only adds a second coordinator, and the
-first keeps their access.
+Behind a proxy, you have to set `STET_BEHIND_PROXY` to `https` or `http`, whichever callers use to
+reach the proxy. Otherwise they all count as one client, and a stranger's wrong passwords can keep a
+laboratory from logging in.
 
-This plays a whole round, with curl and jq:
+The coordinator's account is made at the first start. Changing `COORDINATOR_PASSWORD` later has no
+effect on it, so use `PUT /password`. No route removes a coordinator, so a successor takes over the
+account and changes its password, which ends its other sessions. Starting with a new
+`COORDINATOR_NAME` only adds a second coordinator, and the first keeps their access.
+
+## Running a round
+
+1. Register each laboratory, and hand it the invitation with which it chooses a password.
+2. Open the round with a title, a deadline, two lots and at least five laboratories. The sowing says
+   how many trays each sample is sown in, and how many seeds go in each tray.
+3. Pack the samples by the round's list of entries, which says which lot goes under each code.
+4. Check each lot for uniformity, outside the service, and record whether it passed or failed.
+5. Wait for the reports, and excuse any laboratory that can't report, as when its parcel is lost.
+6. Close the round, once nobody owes a report or the deadline has passed. It doesn't close by itself.
+   Everyone in the round can then read the results.
+
+With the service newly started as above, this plays a whole round from another terminal. It needs
+bash, curl and jq.
 
 ```sh
 call() {  # token, method, path and body
@@ -30,11 +54,11 @@ boss=$(log_in coordinator 'a long secret')
 
 # The coordinator invites five laboratories, and each chooses a password.
 for lab in north south east west central; do
-  call $boss POST /labs "{\"name\":\"$lab\"}" | jq '{invitation, password: "\(.name) secret"}' >join.json
-  call "" POST /join @join.json
+  joining=$(call $boss POST /labs "{\"name\":\"$lab\"}" | jq '{invitation, password: "\(.name) secret"}')
+  call "" POST /join "$joining"
 done
-rm join.json
 
+# The coordinator opens a round for all five, which is due in two weeks.
 round=/rounds/$(call $boss POST /rounds "$(call $boss GET /labs | jq '{
   title: "Spring", due: (now + 14 * 86400 | todate), sowing: {trays: 1, seeds_per_tray: 100},
   lots: {a: "Wheat 27-1", b: "Wheat 27-2"}, labs: [.items[].id]}')" | jq -r .id)
@@ -49,19 +73,35 @@ for found in north:91 south:88 east:90 west:92 central:74; do
   done
 done
 
+# The coordinator passes both lots and closes the round, and Central reads its own outcome.
 for lot in a b; do call $boss PUT $round/lots/$lot/uniformity '{"passed":true}' >/dev/null; done
 call $boss POST $round/close
 call $token GET $round/results | jq '.your_code as $mine | .labs[] | select(.code == $mine)'
 ```
 
-Central's outcome has `"grade": "poor"` and `"pattern": "reads_low"`, with a `z` of -5.01 on each
-sample.
+It prints Central's outcome, which has `"grade": "poor"` and `"pattern": "reads_low"`, with a `z` of
+-5.01 on each sample.
+
+### What a coordinator should know
+
+- **Give any excuse before closing.** A missing report makes a poor round unless it's excused, and an
+  excuse can't be given once the round has closed.
+- **A failed lot can't be passed again,** even if it was failed by mistake. A lot that passed can
+  still be failed, before or after closing, and then it counts against nobody.
+- **Nobody is notified of a correction.** You can correct an open round's title, move its deadline
+  later, and change its sowing until the first report is in. After changing the sowing, tell the
+  laboratories, and leave them time to sow again.
+- **Rounds count in the order that they close,** whichever opened first. So if several are open, the
+  order in which you close them can decide a probation.
+- **A round of five or six laboratories is fragile.** Scoring a lot takes five reports, so one lost
+  parcel in five leaves no scores. Two wild counts, or an even split, can widen the spread enough to
+  hide a poor result.
 
 ## Routes
 
 Bodies are JSON, and a refusal is `{"error": code, "message": text}`. Send the token from `/login`
-as a bearer token. A write can have an `Idempotency-Key`. A paged list takes `?limit=` and `?from=`,
-which is the last page's `next`.
+as a bearer token. To make a write safe to repeat, give it an `Idempotency-Key`. A paged list gives 50
+items, or 1 to 200 with `?limit=`. For the next page, pass the last one's `next` as `?from=`.
 
 | Route | Who | What |
 |-|-|-|
@@ -102,12 +142,12 @@ a decision's comment each have 1 to 2,000 characters, and can't be blank.
   if both are on the same side, and the nearer is past 2 or at least half of the farther. Otherwise
   it's `erratic`. `bias` is the mean of the two scores, and `scatter` is half of the gap.
 - **Standing.** A poor round takes a laboratory from `clear` to `warned`, and another to `probation`.
-  Two graded rounds in a row that aren't poor clear either.
+  A round that's satisfactory or questionable is a pass, and two passes in a row clear either.
 - **Late failure.** A lot can be failed after closing, with a `reason` of 1 to 200 characters that
   isn't blank. The round then reads as if the lot had failed before closing, except that the lot shows
   `late_failure: {at, reason}`. Each laboratory's standings are worked out again from that round on. If
-  the round is now `ungraded`, it still counts as one that isn't poor for those with at least one sample
-  that was satisfactory or questionable at closing, and is skipped for the rest.
+  the round is now `ungraded`, it still counts as a pass for those with at least one sample that
+  was satisfactory or questionable at closing, and is skipped for the rest.
 - **Trend.** It uses the last six `rounds` to close in which the laboratory has a `z`, after any late
   failures. With fewer than six `scores`, its `finding` is `too_few`, and it has no figures. Otherwise
   `bias` is their median, `scatter` is the median of their distances from that, and `points` is the
@@ -119,132 +159,43 @@ a decision's comment each have 1 to 2,000 characters, and can't be blank.
 - **Fresh start.** Once an action is accepted, the trend uses only rounds that opened after it was
   sent. The latest accepted action is the one that counts.
 
-## What's proved, and what isn't
+## What's proved, and what's only tested
 
-The proofs take the store, sign-in and the random numbers on trust. They don't say that a valid
-request is accepted, or how a reply is spelled in JSON. Both of those are only tested.
+A proof covers every input, and a test covers only the ones that it tries. The proofs take the store,
+sign-in and the random numbers on trust. To them, a laboratory is whoever is signed in to its account,
+so the coordinator is trusted to hand over its invitation. `stet prove --list-claims` lists exactly
+what's proved, and these are the main points.
 
-Here, a laboratory is whoever is signed in to its account. That could be a coordinator who has used its
-invitation, so the coordinator is trusted to hand those over.
+- **Rounds.** Only a coordinator changes a round. It keeps its laboratories and its lots, and a failed
+  lot stays failed. Its deadline never moves earlier, and is never set more than 366 days ahead.
+- **Reports.** A report is saved only by its own laboratory, in time, and with every tray adding up to
+  the seeds sown. It's never removed.
+- **Closing.** Each laboratory gets one outcome, from its own reports, and each consensus takes in
+  every report on its lot. After that, the round changes only by a late failure.
+- **Scores.** If more than half of the counts lie in some range, so does the median, whatever the rest
+  are. A round is poor exactly when a sample scores 3 or more either way, or is marked as missing.
+- **Standings.** One poor round never means probation, and two in a row always do. Every saved standing
+  follows from its laboratory's rounds, with nothing held against it on a failed lot, and a late failure
+  never makes one worse. That last sentence isn't proved of data that an older version wrote.
+- **Trends and actions.** One wild round can't take a trend's bias outside the range of its other
+  scores. Sending or deciding an action changes no grade or standing.
+- **Secrets.** The counts in a saved report make no difference to what anyone else can read, even the
+  coordinator, until closing publishes their totals. Before then, a lot's name and verdict make no
+  difference to what a laboratory can read. No laboratory can read another's trend or actions. These
+  are proved of the functions that make the replies to GET requests, and say nothing about timing.
 
-**Proved of what's saved, for every route,** and checked on every change too:
-- Only a coordinator registers a laboratory, and never under an id that's already registered.
-- Only a coordinator changes a round. A round keeps its laboratories, their codes and its lots' names.
-  Its deadline never moves earlier, and it keeps its sowing once it has a report.
-- No deadline is set more than 366 days after the change that sets it, to the millisecond.
-- A report is saved only by its own laboratory, before the deadline and before closing, and is never
-  removed. It has the right number of trays, and each adds up to the seeds sown.
-- A lot that has failed its check stays failed. If it failed before closing, no sample of it is scored
-  or marked as missing.
-- A round closes only with both lots checked, and nobody is marked as missing before the deadline.
-- A lot gets a consensus only at closing. It's worked out from every report on that lot, whether or
-  not the laboratory was excused.
-- Closing gives each laboratory in the round one outcome, under its own code, and adds no others. The
-  outcome's counts and marks come from that laboratory's own reports.
-- Closing adds one step to the history of each laboratory in the round, which moves its standing by
-  its own grade. Nothing else adds a step, none is ever removed, and only its standing can change.
-- Outcomes are saved only at closing, and after that the round's entries and saved outcomes never
-  change. The round itself changes only by a lot's failing, with a reason and the time of that change.
-  No other lot is marked as a late failure.
-- An action is sent only by its own laboratory. It takes the next number, starts as waiting, and can't
-  follow one that's still waiting. It changes only by a coordinator's one decision, and is never
-  removed. Each has the time of its change.
-- Sending or deciding an action changes no round, outcome or standing. A trend is never saved.
+These things are only tested:
 
-**Proved of every saved standing,** in a store that only this version of the service has written:
-- It's what the laboratory's rounds give, in the order of its history, with every failure so far taken
-  into account. A round counts as poor exactly when a sample is poor or missing on a lot that hasn't
-  failed, whenever the failure was recorded. Any other round counts as a pass exactly when a sample was
-  satisfactory or questionable at closing.
-- It never has a worse status, or more rounds to clear, than the grades at closing would have given.
-- No change, such as a late failure, gives it a worse status or more rounds to clear than it had just
-  before. That's checked on every change too.
+- Each route accepts a valid request, passes on its real caller and what was sent, and replies with the
+  right JSON or the right refusal.
+- The exact medians, spreads, patterns and trends are as "How it scores" says. The tests compare them
+  with a plain model, in src/model.tests.
+- No reply tells a laboratory who else took part, whose code is whose, or anything from another's
+  history. Counts, sample codes and the texts of actions stay out of the log.
+- Registering a name that's taken leaves its account alone, and no invitation leads to a report that's
+  already sealed.
+- Accepted changes survive crashes, disk faults and races, and standings that an older version saved
+  are put right at the start.
 
-**Proved of every saved report,** in a store that only this service has written: it has the right number
-of trays, and each adds up, under its round's sowing as that is now.
-
-**Proved of the functions that save a request.** Two things are only tested: that each route passes on
-what it was sent, and that a report or a verdict leaves other reports and other rounds' lots alone.
-- A report is saved as it was given, under the lot that the coordinator's list has for its code.
-- A correction saves each field that was given and changes nothing else, or it's refused and changes
-  nothing. A deadline that it moves is in the future. Which refusal it gets is only tested.
-- A uniformity verdict or a late failure is saved as it was given, and the round's other lot stays as it
-  was. A late failure of a lot that has already failed changes nothing.
-- An action is saved with the text that was given, and only if the laboratory is `warned` or on
-  `probation`, or its trend is `reads_high`, `reads_low` or `erratic`. One that's `warned` or on
-  `probation` passes that check whenever it has no action waiting. A decision is saved as it was given,
-  and for that action alone.
-
-**Proved of the scoring:**
-- If more than half of the counts lie in some range, then whatever the rest are, the median lies in
-  it too, and the spread is at most 1.4826 times its width or √n / 2 for n seeds sown, whichever is
-  more.
-- At least half of the counts are within one spread of the median, and the spread is never below the
-  sampling error, cut to two places. The exact median and spread are only tested.
-- A score is the distance from the median in spreads, cut to two places.
-- A round is poor exactly when a sample scores 3 or more either way, or is marked as missing. With two
-  scores, it's satisfactory exactly when both are within 2. If one sample is excused or doesn't count,
-  the grade is the other's alone.
-- Two scores past 2 on the same side are always called a bias, and two on opposite sides never are.
-  The pattern of a single miss, and the figures `bias` and `scatter`, are only tested.
-- One poor round never means probation, and two out of three in a row always do. It takes two passes to
-  clear.
-
-**Proved of the trend:**
-- It uses the last six rounds of the laboratory's history that have a score on a lot that hasn't
-  failed. It starts afresh from the latest accepted action. That this leaves out just the rounds that
-  had opened when the action was sent is only tested.
-- If the scores of all its rounds but one lie in some range, so does the bias.
-- It never `reads_high` or `reads_low` if a quarter or more of the scores that were collected are 1 or
-  more from zero on the other side.
-- It's `too_few`, with no figures, exactly when fewer than six scores were collected. Otherwise each
-  figure is a median of what was collected, and the finding follows from the limits. Collecting each
-  sample's score and points from the rounds is only tested, and so is taking the mean of the middle two.
-
-**Proved of the replies.** These are about the functions that make them. That each route passes its
-real caller to one, and sends what it returns, is only tested. So are the standing, the history and the
-trend that a reply shows.
-- The results are given only for a closed round. They have its lots as saved, and each of its outcomes
-  once, in the order of the codes, with the saved counts, the saved scores of each lot that hasn't
-  failed, and the grade that those give. A failed lot has no consensus and no scores.
-  The word for each mark is only tested, and so is `your_code`.
-- A laboratory's trend and its list of actions are refused to every other laboratory. Each action in
-  the list is one of its own. The list's order, and `action_waiting`, are only tested.
-- Actions make no difference to any history, or to any reply about a round.
-- The counts in a saved report make no difference to anyone but its laboratory, not even to the
-  coordinator. Others see only the totals that closing copies into the outcomes.
-- Until closing, the lots' names and verdicts make no difference to a laboratory. Its samples are
-  listed in the order of their codes, and neither that list nor a report's receipt has their lots.
-  After closing, the list has each one's real lot.
-- What a laboratory is told doesn't depend on which codes the coordinator's list has for the others.
-  For `GET /rounds` and `GET /rounds/:id/entries`, that's only tested. Each laboratory's history has its
-  codes too, and keeping those from the others is only tested.
-
-The last three compare every GET's reply or refusal, and whether a report or an action is refused and
-why, before and after the secret is changed (src/privacy.stet). They say nothing of timing, of the log,
-or of the other routes that write. Tests that play a scene twice compare the replies of those too.
-
-**Proved of the codes:** after its prefix, each character is a fresh random draw, and the function that
-enters a laboratory in a round saves its codes just as they were drawn. It isn't proved that a
-laboratory can't tell from its two sample codes which lot is which.
-
-**Checked as it runs:** a report is unsealed for scoring only once its round is closed, and no code or
-lot is issued twice.
-
-**Only tested:**
-- That no reply tells a laboratory who else took part, or anything from another's history, and that
-  nothing in a code or in its place in the results follows a laboratory from round to round.
-- That another laboratory's actions make no difference to what a laboratory is told about itself.
-- That a report's counts, its sample's code, an action's text and a comment stay out of the log.
-- That registering a name that's taken leaves that laboratory's account and invitation as they were.
-- That no invitation, new or replaced, leads to a report that's already sealed.
-- That whole rounds, corrections and trends, from the requests to the published JSON, agree with the
-  plain model in src/model.tests.
-- That standings which an older version saved are put right at the start, even after a crash in the
-  middle of that. src/old_data.tests starts on such data, which is in test/old.
-- That reports, corrections, closings, late failures, actions and decisions survive crashes, disk faults
-  and races.
-
-test/run.stet and slow/all_report.stet correct and run the largest round on the built server.
-test/long_history.stet runs a late failure that corrects 200,000 standings, and a page of trends over
-those histories. test/long_actions.stet lists 200 of the longest actions.
+To run the proofs and the tests, use `stet prove --thorough` and `stet test --thorough --scripts`. The
+scripts in test/ and slow/ run the largest round, and very long histories, on the built server.
